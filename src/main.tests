@@ -1,0 +1,53 @@
+// These tests run the real main on a simulated machine.
+import file_details
+import server/scenarios { CommandResult, main_host, run_command }
+import ./fixtures { make_source }
+
+fn with_source(lines: [Str], scene: fn()) {
+  scenarios.run(main, autostart: false, () => {
+    main_host().run_function(() => make_source(lines))
+    scene()
+  })
+}
+
+test "a file or a folder counts once, however it's reached" with scenarios {
+  lines = [
+    "shared/logo = 12345",
+    "hi/pictures -> ../shared",
+    "ta/pictures -> ../../app/hi/pictures",
+    "ta/icon -> /here/app/shared/logo",
+  ]
+  with_source(lines, () => {
+    main_host().run_function(() => file_details.make_hard_link("app/shared/logo", "app/hard"))
+    expect run_command("plan app").stdout.contains("source: 1 file, 4 folders, 3 links\n")
+  })
+}
+
+test "names that reach no file are reported and left out" with scenarios {
+  with_source(["a -> b", "b -> a", "c -> gone", "d -> file/below", "file = x"], () => {
+    main_host().run_function(() => file_details.make_pipe("app/pipe", 0o600))
+    expect run_command("plan app").stdout.starts_with("""
+      left out: a (the link leads only to more links)
+      left out: b (the link leads only to more links)
+      left out: c (the link leads to nothing)
+      left out: d (the link leads to nothing)
+      left out: pipe (it's a pipe, a socket or a device)
+      source: 1 file, 1 folder, 0 links
+      """)
+  })
+}
+
+test "a link that leads outside is refused" with scenarios {
+  with_source(["../app-keys/key = secret", "hi/key -> ../../app-keys/key"], () => {
+    stderr = "plaincopy: the link hi/key leads outside, to /here/app-keys/key\n"
+    expect run_command("plan app") == CommandResult { exit_code: 1, stderr }
+  })
+}
+
+test "the source has to be a folder" with scenarios {
+  with_source(["file = x"], () => {
+    expect run_command("plan gone")
+      == CommandResult { exit_code: 2, stderr: "plaincopy: gone: no such file or folder\n" }
+    expect run_command("plan app/file").exit_code == 2
+  })
+}

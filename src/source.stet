@@ -1,0 +1,129 @@
+// Reads the source folder into a Tree. The kernel says where each link leads, so the answer is the
+// one that any other program gets.
+import file_details
+import io
+import system
+import ./tree { Entry, Node, Tree }
+
+// Where a node is on the disk, by an absolute path with no links in it, and what was seen there.
+pub data Origin { path: Text, stat: io.Stat }
+
+// Why a name reaches neither a file nor a folder.
+pub table Defect | message: Str {
+  dangling       | "the link leads to nothing"
+  circular       | "the link leads only to more links"
+  special        | "it's a pipe, a socket or a device"
+}
+
+pub data LeftOut { path: Text, defect: Defect }
+
+// `origins` has an item for each of the tree's nodes.
+pub data Source { tree: Tree, origins: List<Origin>, left_out: List<LeftOut> }
+
+pub data LinkLeadsOutside { link: Text, target: Text }
+
+// Hard links to one file share a node. A folder goes by its path instead, because a folder that's
+// mounted in two places can show different things in each.
+type Identity = file(device: Int, inode: Int) | folder(Text)
+
+type Scan {
+  top_path: Text,
+  origins: List<Origin> = [],
+  node_by_identity: Map<Identity, Size> = Map(),
+  left_out: List<LeftOut> = [],
+}
+
+pub fn scan(folder: Path) -> Source {
+  stat = io.stat(folder) else fail io.error(folder, :missing)
+  if stat.kind is not :folder { fail io.error(folder, :not_folder) }
+
+  top_path = io.real_path(folder)
+  var state = Scan { top_path }, nodes = List<Node>()
+  _ = state.node_for(Origin { path: top_path, stat })
+
+  // Reading a folder adds an origin for each new thing in it.
+  while nodes.size < state.origins.size {
+    origin = state.origins[nodes.size]
+    if origin.stat.kind is :folder {
+      nodes.push(:folder(state.read_folder(origin)))
+    } else {
+      nodes.push(:file(u64(origin.stat.size)))
+    }
+  }
+
+  Source { tree: Tree { nodes }, origins: state.origins, left_out: state.left_out }
+}
+
+fn Scan.read_folder(edit self, origin: Origin) -> List<Entry> {
+  path = disk_path(origin.path)
+  folder = io.Folder.open_to_read(path)
+  if not (folder.stat() is some(stat) and stat.is_same_file(origin.stat)) {
+    fail io.error(path, :changed)
+  }
+
+  var entries = List<Entry>()
+  for listed in folder.list() {
+    here = Origin { path: as_prefix(origin.path) + listed.name, stat: listed.stat }
+    is_link = listed.stat.kind is :link
+    match if is_link { @follow(here.path) } else { classify(here) } {
+      :found(target) => entries.push(Entry { name: listed.name, node: @node_for(target), is_link })
+      :defective(defect) => @left_out.push(LeftOut { path: below(@top_path, here.path), defect })
+    }
+  }
+
+  entries
+}
+
+type Target = found(Origin) | defective(Defect)
+
+fn classify(origin: Origin) -> Target {
+  if origin.stat.kind is :file | :folder { :found(origin) } else { :defective(:special) }
+}
+
+fn Scan.follow(self, link: Str) -> Target {
+  path = disk_path(link)
+  found = io.stat(path) catch io.Error { reason: :invalid, .. } {
+    // A path that's too long is also invalid, but then the link itself can't be read either.
+    _ = file_details.link_target(path)
+    return :defective(:circular)
+  }
+
+  stat = found else return :defective(:dangling)
+  target = io.real_path(path)
+  if not is_within(target, @top_path) {
+    fail LinkLeadsOutside { link: below(@top_path, link), target }
+  }
+
+  classify(Origin { path: target, stat })
+}
+
+fn Scan.node_for(edit self, origin: Origin) -> Size {
+  identity: Identity = if origin.stat.kind is :folder {
+    :folder(origin.path)
+  } else {
+    :file(origin.stat.device, origin.stat.inode)
+  }
+
+  node = @node_by_identity.get_or_insert(identity, @origins.size)
+  if node == @origins.size { @origins.push(origin) }
+  node
+}
+
+// Links are the input here, so they have to be able to choose a path. `follow` limits where to.
+fn disk_path(absolute: Str) -> Path { system.any_path(absolute) }
+
+fn as_prefix(folder: Str) -> Text {
+  if folder == "/" { folder } else { "{folder}/" }
+}
+
+fn is_within(path: Str, folder: Str) -> Bool {
+  path == folder or path.starts_with(as_prefix(folder))
+}
+
+// Shortens an absolute path for a message, if it's within `folder`.
+fn below(folder: Str, path: Str) -> Text {
+  if path == folder { "." } else { path.trim_prefix(as_prefix(folder)) }
+}
+
+expect is_within("/app/a", "/app") and is_within("/app", "/app") and is_within("/app", "/")
+expect not is_within("/app-secrets/a", "/app")
