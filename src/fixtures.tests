@@ -2,6 +2,7 @@
 import file_details
 import io
 import system
+import ./tree { Entry, Node, Tree }
 
 // Makes a tree in the folder app. Each line is "folder/", "link -> target" or "file = contents".
 pub fn make_source(lines: [Str]) {
@@ -20,4 +21,47 @@ pub fn make_source(lines: [Str]) {
 fn with_parents(path: Str) -> Path {
   if path.cut_last('/') is (parent, some(_)) { io.make_folders(system.any_path("app/{parent}")) }
   system.any_path("app/{path}")
+}
+
+// A recipe for a small tree. Each step adds a name to a folder, and numbers that pick a folder or a
+// node wrap around.
+pub data Shape { steps: List<Step> }
+pub type Step = file(parent: u8, bytes: u8) | folder(parent: u8) | link(parent: u8, to: u8)
+
+pub fn Shape.tree(self) -> Tree {
+  var children: List<List<Entry>> = [[]], file_sizes = Map<Int, u64>(), folders = [0].map(n => n)
+  for index, step in @steps.first_items(14) {
+    (:file(parent, _) | :folder(parent) | :link(parent, _)) = step
+    folder = folders[Int(parent) % folders.size]
+    var entry = Entry { name: "n{index}", node: children.size }
+    match step {
+      :file(_, bytes) => file_sizes[entry.node] = bytes
+      :folder(_) => folders.push(entry.node)
+      :link(_, to) => {
+        // Counting back from the newest node makes fewer links lead to the top, which is a loop.
+        entry.node = children.size - 1 - Int(to) % children.size
+        entry.is_link = true
+      }
+    }
+
+    if not entry.is_link { children.push([]) }
+    children[folder].push(entry)
+  }
+
+  Tree {
+    nodes: List.filled_by(children.size, node => {
+      if file_sizes.get(node) is some(bytes) { Node.file(bytes) } else { :folder(children[node]) }
+    }),
+  }
+}
+
+// Each of `levels` folders has the next as "a", and a link to it as "b". One file ends the chain.
+pub fn doubling_chain(levels: Size, bytes: u64) -> Tree {
+  var nodes = List<Node>()
+  for node in 1..=levels {
+    nodes.push(:folder([Entry { name: "a", node }, Entry { name: "b", node, is_link: true }]))
+  }
+
+  nodes.push(:file(bytes))
+  Tree { nodes }
 }

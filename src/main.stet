@@ -1,8 +1,10 @@
 import cli
 import io
 import system
+import ./expansion
 import ./report
 import ./source
+import ./tree { top }
 
 // Copies a tree that's full of links as plain files and folders.
 type Command =
@@ -16,7 +18,10 @@ const failed = 2
 
 fn run(command: Command) {
   match command {
-    :plan(folder) => io.write_stdout(report.findings(source.scan(folder.path())))
+    :plan(folder) => {
+      found = source.scan(folder.path())
+      io.write_stdout(report.findings(found, expansion.full_sizes(found.tree)[top]))
+    }
   }
 }
 

@@ -19,7 +19,22 @@ test "a file or a folder counts once, however it's reached" with scenarios {
   ]
   with_source(lines, () => {
     main_host().run_function(() => file_details.make_hard_link("app/shared/logo", "app/hard"))
-    expect run_command("plan app").stdout.contains("source: 1 file, 4 folders, 3 links\n")
+    expect run_command("plan app").stdout.starts_with("""
+      source: 1 file, 4 folders, 5 bytes, 3 links
+      full expansion: 5 files, 6 folders, 25 bytes
+      """)
+  })
+}
+
+test "each link on a loop is named, and one that only leads to a loop isn't" with scenarios {
+  with_source(["hi/ta -> ../ta", "ta/hi -> ../hi", "bn/hi -> ../hi", "mr/self -> ."], () => {
+    expect run_command("plan app").stdout.starts_with("""
+      loop: hi/ta -> ta
+      loop: mr/self -> mr
+      loop: ta/hi -> hi
+      source: 0 files, 5 folders, 0 bytes, 4 links
+      full expansion: never ends
+      """)
   })
 }
 
@@ -32,7 +47,7 @@ test "names that reach no file are reported and left out" with scenarios {
       left out: c (the link leads to nothing)
       left out: d (the link leads to nothing)
       left out: pipe (it's a pipe, a socket or a device)
-      source: 1 file, 1 folder, 0 links
+      source: 1 file, 1 folder, 1 byte, 0 links
       """)
   })
 }

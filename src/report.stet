@@ -1,19 +1,42 @@
 // Words what the program found and decided.
+import big { Nat }
 import printf
+import ./expansion
 import ./source { Source }
+import ./totals { Totals }
+import ./tree { top }
 
 // A file's name can hold a newline or a terminal's escape codes.
 fn line(text: Str) -> Text { "{printf.replace_control_chars(text)}\n" }
 
-pub fn findings(source: Source) -> Text {
+// Numbers have no separators, so that they can be compared with what wc prints.
+fn counted(count: Nat, noun: Str) -> Text {
+  if count.to_u64() is some(1) { "1 {noun}" } else { "{count.decimal()} {noun}s" }
+}
+
+fn describe(size: Totals) -> Text {
+  [counted(size.files, "file"), counted(size.folders, "folder"), counted(size.bytes, "byte")].join(
+    ", "
+  )
+}
+
+pub fn findings(source: Source, full_size: Totals?) -> Text {
   var report = ""
   for name in source.left_out {
     report += line("left out: {name.path} ({name.defect.message})")
   }
 
-  nodes = source.tree.nodes
-  files = nodes.count(node => node is :file(_)).with_noun("file", "files")
-  folders = nodes.count(node => node is :folder(_)).with_noun("folder", "folders")
-  links = nodes.sum(node => node.entries().count(entry => entry.is_link)).with_noun("link", "links")
-  report + line("source: {files}, {folders}, {links}")
+  for link in expansion.loops(source.tree) {
+    folder = if link.folder == top { "" } else { "{source.path_of(link.folder)}/" }
+    report += line("loop: {folder}{link.name} -> {source.path_of(link.target)}")
+  }
+
+  var stored = Totals.new(), links: u64 = 0
+  for node in source.tree.nodes {
+    stored = stored.plus(expansion.own_size(node))
+    links += u64(node.entries().count(entry => entry.is_link))
+  }
+
+  report += line("source: {describe(stored)}, {counted(Nat.from_u64(links), "link")}")
+  report + line("full expansion: {full_size.map(describe) else "never ends"}")
 }

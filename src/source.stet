@@ -3,7 +3,7 @@
 import file_details
 import io
 import system
-import ./tree { Entry, Node, Tree }
+import ./tree { Entry, Node, Tree, top }
 
 // Where a node is on the disk, by an absolute path with no links in it, and what was seen there.
 pub data Origin { path: Text, stat: io.Stat }
@@ -19,6 +19,9 @@ pub data LeftOut { path: Text, defect: Defect }
 
 // `origins` has an item for each of the tree's nodes.
 pub data Source { tree: Tree, origins: List<Origin>, left_out: List<LeftOut> }
+
+// The node's own path, as a message shows it.
+pub fn Source.path_of(self, node: Size) -> Text { below(@origins[top].path, @origins[node].path) }
 
 pub data LinkLeadsOutside { link: Text, target: Text }
 
