@@ -2,6 +2,7 @@ import cli
 import io
 import system
 import ./expansion
+import ./plan
 import ./report
 import ./source
 import ./tree { top }
@@ -20,7 +21,9 @@ fn run(command: Command) {
   match command {
     :plan(folder) => {
       found = source.scan(folder.path())
-      io.write_stdout(report.findings(found, expansion.full_sizes(found.tree)[top]))
+      sizes = expansion.full_sizes(found.tree)
+      io.write_stdout(report.findings(found, sizes[top]))
+      io.write_stdout(report.decisions(plan.make_plan(found.tree, sizes)))
     }
   }
 }
@@ -34,6 +37,7 @@ fn main() -> u8 {
   run(command) catch failure {
     return match failure {
       source.LinkLeadsOutside(e) => stop(refused, "the link {e.link} leads outside, to {e.target}")
+      plan.Refusal(reason) => stop(refused, report.refusal(reason))
       io.Error(e) => stop(failed, e.unquoted())
     }
   }

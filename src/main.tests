@@ -38,6 +38,22 @@ test "each link on a loop is named, and one that only leads to a loop isn't" wit
   })
 }
 
+test "a repeat that would never end is aliased, and any other is copied" with scenarios {
+  with_source(["hi/home -> ..", "hi/logo -> ../logo", "logo = 12345", "ta -> hi"], () => {
+    stdout = """
+      loop: ta -> hi
+      loop: hi/home -> .
+      source: 1 file, 2 folders, 5 bytes, 3 links
+      full expansion: never ends
+      alias: hi/home -> .
+      alias: ta -> hi
+      output: 3 files, 2 folders, 40 bytes, 2 aliased
+
+      """
+    expect run_command("plan app") == CommandResult { stdout }
+  })
+}
+
 test "names that reach no file are reported and left out" with scenarios {
   with_source(["a -> b", "b -> a", "c -> gone", "d -> file/below", "file = x"], () => {
     main_host().run_function(() => file_details.make_pipe("app/pipe", 0o600))

@@ -1,7 +1,9 @@
 // Words what the program found and decided.
 import big { Nat }
 import printf
+import ./aliases
 import ./expansion
+import ./plan { Plan, Refusal }
 import ./source { Source }
 import ./totals { Totals }
 import ./tree { top }
@@ -39,4 +41,19 @@ pub fn findings(source: Source, full_size: Totals?) -> Text {
 
   report += line("source: {describe(stored)}, {counted(Nat.from_u64(links), "link")}")
   report + line("full expansion: {full_size.map(describe) else "never ends"}")
+}
+
+pub fn decisions(plan: Plan) -> Text {
+  var report = ""
+  for alias in plan.table {
+    report += line("alias: {alias.path} -> {if alias.target == "" { "." } else { alias.target }}")
+  }
+
+  report + line("output: {describe(plan.size)}, {plan.table.size} aliased")
+}
+
+pub fn refusal(reason: Refusal) -> Text {
+  match reason {
+    :table_name_taken => "the source has its own {aliases.file_name}, where the table has to go"
+  }
 }
