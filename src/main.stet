@@ -1,15 +1,18 @@
 import cli
+import error
 import io
 import system
 import ./expansion
-import ./plan
+import ./output
+import ./plan { Plan }
 import ./report
-import ./source
+import ./source { Source }
 import ./tree { top }
 
 // Copies a tree that's full of links as plain files and folders.
 type Command =
-  | plan(source: cli.File)  // say what the copy would hold, and write nothing
+  | plan(source: cli.File)                  // say what the copy would hold, and write nothing
+  | write(source: cli.File, out: cli.File)  // say the same, and make the copy in a new folder
 
 Command is cli.Cli
 
@@ -17,14 +20,28 @@ Command is cli.Cli
 const refused = 1
 const failed = 2
 
+// Prints the prediction before anything is written.
+fn predict(folder: Path) -> (Source, Plan) {
+  found = source.scan(folder)
+  sizes = expansion.full_sizes(found.tree)
+  io.write_stdout(report.findings(found, sizes[top]))
+  chosen = plan.make_plan(found.tree, sizes)
+  io.write_stdout(report.decisions(chosen))
+  (found, chosen)
+}
+
+data OutputInsideSource {}
+
+fn write(folder: Path, out: Path) {
+  if io.is_within(out, folder) { fail OutputInsideSource {} }
+  (found, chosen) = predict(folder)
+  output.write(found, chosen, out)
+}
+
 fn run(command: Command) {
   match command {
-    :plan(folder) => {
-      found = source.scan(folder.path())
-      sizes = expansion.full_sizes(found.tree)
-      io.write_stdout(report.findings(found, sizes[top]))
-      io.write_stdout(report.decisions(plan.make_plan(found.tree, sizes)))
-    }
+    :plan(folder) => _ = predict(folder.path())
+    :write(folder, out) => write(folder.path(), out.path())
   }
 }
 
@@ -38,6 +55,8 @@ fn main() -> u8 {
     return match failure {
       source.LinkLeadsOutside(e) => stop(refused, "the link {e.link} leads outside, to {e.target}")
       plan.Refusal(reason) => stop(refused, report.refusal(reason))
+      OutputInsideSource(_) => stop(refused, "the output can't be inside the source")
+      error.Error(e) => stop(failed, e.operator_message())
       io.Error(e) => stop(failed, e.unquoted())
     }
   }

@@ -1,6 +1,9 @@
 // These tests run the real main on a simulated machine.
 import file_details
-import server/scenarios { CommandResult, main_host, run_command }
+import io
+import server/scenarios {
+  CommandResult, check_all_or_nothing, check_concurrent, main_host, read_file, run_command,
+}
 import ./fixtures { make_source }
 
 fn with_source(lines: [Str], scene: fn()) {
@@ -81,4 +84,67 @@ test "the source has to be a folder" with scenarios {
       == CommandResult { exit_code: 2, stderr: "plaincopy: gone: no such file or folder\n" }
     expect run_command("plan app/file").exit_code == 2
   })
+}
+
+const shop: List<Str> = ["shared/logo = 12345", "hi/pictures -> ../shared", "hi/home -> .."]
+
+// Each path below out, with a file's contents.
+fn listing() -> List<Text> {
+  main_host().run_function(() => {
+    folder = io.Folder.open_to_read("out")
+    folder.walk(enter: _ => true).map(entry => {
+      if entry.stat.kind is :folder {
+        "{entry.name}/"
+      } else {
+        "{entry.name} = {folder.read_text(entry.name)}"
+      }
+    })
+  })
+}
+
+fn exists(path: Path) -> Bool { main_host().run_function(() => io.exists(path)) }
+
+test "write makes the tree that plan predicts" with scenarios {
+  with_source(shop, () => {
+    predicted = run_command("plan app")
+    expect predicted.stdout.ends_with("output: 3 files, 4 folders, 28 bytes, 1 aliased\n")
+    expect not exists("out")
+
+    expect run_command("write app out") == predicted
+    expect listing() == [
+      "aliases.json = \{\n\"hi/home\": \"\"\n}\n",
+      "hi/",
+      "hi/pictures/",
+      "hi/pictures/logo = 12345",
+      "shared/",
+      "shared/logo = 12345",
+    ]
+  })
+}
+
+test "an empty source gives just an empty table" with scenarios {
+  with_source([], () => {
+    expect run_command("write app out").exit_code == 0
+    expect listing() == ["aliases.json = \{}\n"]
+  })
+}
+
+test "the output can't replace anything, or go inside the source" with scenarios {
+  with_source(shop + ["../out/mine = keep", "../door -> app/hi"], () => {
+    result = run_command("write app out")
+    expect (result.exit_code, result.stderr) == (2, "plaincopy: out: it already exists\n")
+    expect listing() == ["mine = keep"]
+    expect run_command("write app door/out") == CommandResult {
+      exit_code: 1,
+      stderr: "plaincopy: the output can't be inside the source\n",
+    }
+  })
+}
+
+test "whatever fails, the output is whole or missing" with scenarios {
+  with_source(shop, () => check_all_or_nothing("write app out"))
+}
+
+test "of two runs at once, one makes the output" with scenarios {
+  with_source(shop, () => check_concurrent("write app out", "write app/shared out", busy: ["busy"]))
 }

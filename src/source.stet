@@ -23,6 +23,25 @@ pub data Source { tree: Tree, origins: List<Origin>, left_out: List<LeftOut> }
 // The node's own path, as a message shows it.
 pub fn Source.path_of(self, node: Size) -> Text { below(@origins[top].path, @origins[node].path) }
 
+pub fn Source.mode_of(self, node: Size) -> Int {
+  path = disk_path(@origins[node].path)
+  metadata = file_details.metadata(path, follow: false) else fail io.error(path, :missing)
+  metadata.mode
+}
+
+// Passes a file's bytes to `f`. Fails if it's no longer the file that the plan was made for.
+pub fn Source.read_file<E>(self, node: Size, f: fn([u8]) fails E | io.Error) fails E | io.Error {
+  origin = @origins[node]
+  file = file_details.open_regular_file(disk_path(origin.path))
+  var bytes = 0
+  file.read_with(chunk => {
+    bytes += chunk.size
+    f(chunk)
+  })
+
+  if bytes != origin.stat.size or file.stat() != origin.stat { fail file.error(:changed) }
+}
+
 pub data LinkLeadsOutside { link: Text, target: Text }
 
 // Hard links to one file share a node. A folder goes by its path instead, because a folder that's

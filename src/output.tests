@@ -1,0 +1,43 @@
+import system { FakeDisk }
+import unix
+import ./expansion
+import ./fixtures { make_source }
+import ./plan { make_plan }
+import ./source { scan }
+
+with Fs, Disk, FileInfo, FileControl = FakeDisk.new(), Process = unix.FakeProcess.new()
+
+fn write_after(change: fn()) {
+  found = scan("app")
+  plan = make_plan(found.tree, expansion.full_sizes(found.tree))
+  change()
+  write(found, plan, "out")
+}
+
+test "a file that changes after the prediction stops the write" {
+  make_source(["logo = 12345", "link -> logo"])
+  contents = each("1234", "54321", "123456")
+  expect write_after(() => io.save("app/logo", contents)) fails io.Error { reason: :changed, .. }
+  expect io.list_names(".") == ["app"]
+}
+
+test "a file that's swapped for a link after the scan isn't copied" {
+  make_source(["logo = 12345", "../key = 54321"])
+  expect write_after(() => {
+    io.remove("app/logo")
+    file_details.make_symlink("../key", "app/logo")
+  }) fails io.Error { reason: :changed, .. }
+
+  expect not io.exists("out")
+}
+
+test "what's private or executable stays so" {
+  make_source(["run = x", "secret = x", "plain = x", "inner/", "link -> inner"])
+  file_details.chmod("app/run", 0o755)
+  file_details.chmod("app/secret", 0o600)
+  file_details.chmod("app/inner", 0o700)
+  write_after(() => {})
+  for (name, mode) in [("run", 0o755), ("secret", 0o600), ("plain", 0o644), ("link", 0o700)] {
+    expect file_details.metadata("out/{name}", follow: false)?.mode == mode
+  }
+}
