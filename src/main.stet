@@ -1,6 +1,8 @@
+import big { Nat }
 import cli
 import error
 import io
+import settings
 import system
 import ./expansion
 import ./output
@@ -11,37 +13,52 @@ import ./tree { top }
 
 // Copies a tree that's full of links as plain files and folders.
 type Command =
-  | plan(source: cli.File)                  // say what the copy would hold, and write nothing
-  | write(source: cli.File, out: cli.File)  // say the same, and make the copy in a new folder
+  | plan(source: cli.File, Options)  // say what the copy would hold, and write nothing
+  | write(source: cli.File, out: cli.File, Options)  // say the same, and make the copy
+
+data Options {
+  limit: Limit?,  // the most bytes that the copy may have, such as 40MB or 38MiB
+}
 
 Command is cli.Cli
+Options is cli.Cli { limit as "--limit SIZE" }
+
+type Limit { bytes: u64 }
+
+Limit is Shown, FromText {
+  misfit = "must be a size, such as 5000, 40MB or 38MiB"
+  fn text(self) -> Text { "{@bytes}" }
+  fn read(text: Str) -> Limit? {
+    Limit { bytes: u64(try settings.SizeBase.decimal.parse_size(text)) }
+  }
+}
 
 // The exit codes for a request that can't be met, and for a file that can't be read or written.
 const refused = 1
 const failed = 2
 
 // Prints the prediction before anything is written.
-fn predict(folder: Path) -> (Source, Plan) {
+fn predict(folder: Path, options: Options) -> (Source, Plan) {
   found = source.scan(folder)
   sizes = expansion.full_sizes(found.tree)
   io.write_stdout(report.findings(found, sizes[top]))
-  chosen = plan.make_plan(found.tree, sizes)
+  chosen = plan.make_plan(found.tree, sizes, options.limit.map(limit => Nat.from_u64(limit.bytes)))
   io.write_stdout(report.decisions(chosen))
   (found, chosen)
 }
 
 data OutputInsideSource {}
 
-fn write(folder: Path, out: Path) {
+fn write(folder: Path, out: Path, options: Options) {
   if io.is_within(out, folder) { fail OutputInsideSource {} }
-  (found, chosen) = predict(folder)
+  (found, chosen) = predict(folder, options)
   output.write(found, chosen, out)
 }
 
 fn run(command: Command) {
   match command {
-    :plan(folder) => _ = predict(folder.path())
-    :write(folder, out) => write(folder.path(), out.path())
+    :plan(folder, options) => _ = predict(folder.path(), options)
+    :write(folder, out, options) => write(folder.path(), out.path(), options)
   }
 }
 

@@ -1,5 +1,7 @@
 // Decides which repeats are copied and which are aliased, and predicts the output's size.
+import big { Nat }
 import ./aliases { Alias }
+import ./choice { Candidate }
 import ./expansion
 import ./layout { Layout, lay_out }
 import ./totals { Totals }
@@ -11,17 +13,49 @@ pub data Item { path: Text, node: Size, is_whole: Bool }
 // A folder's item comes before those in it. `size` includes the top folder and the table's file.
 pub data Plan { items: List<Item>, table: List<Alias>, size: Totals }
 
-pub type Refusal = table_name_taken
+pub type Refusal = table_name_taken | over_limit(smallest: Nat)
 
-// `sizes` are the tree's full sizes.
-pub fn make_plan(tree: Tree, sizes: [Totals?]) -> Plan {
+// `sizes` are the tree's full sizes, and `limit` is in bytes.
+pub fn make_plan(tree: Tree, sizes: [Totals?], limit: Nat? = none) -> Plan {
   if tree.nodes[top].entries().any(entry => entry.name == aliases.file_name) {
     fail Refusal.table_name_taken
   }
 
   layout = lay_out(tree)
-  is_aliased = layout.places.map(place => not place.is_kept() and sizes[place.node] is none)
-  assemble(tree, sizes, layout, is_aliased)
+  costs = copy_costs(layout, sizes)
+  var is_aliased = costs.map(cost => cost is none)
+  largest = assemble(tree, sizes, layout, is_aliased)
+  allowed = limit else return largest
+  excess = largest.size.bytes.checked_sub(allowed) else return largest
+
+  for chosen in choice.costliest(candidates(layout, costs), excess) {
+    is_aliased[chosen.place] = true
+  }
+
+  plan = assemble(tree, sizes, layout, is_aliased)
+  if plan.size.bytes.compare(allowed) > 0 { fail Refusal.over_limit(plan.size.bytes) }
+  plan
+}
+
+// For each place, the bytes that an alias there would leave out, or none if they never end.
+fn copy_costs(layout: Layout, sizes: [Totals?]) -> List<Nat?> {
+  layout.places.map(place => if place.is_kept() {
+    some(Nat.zero())
+  } else {
+    sizes[place.node]?.bytes
+  })
+}
+
+// The repeats that may be copied, but would be smaller as aliases.
+fn candidates(layout: Layout, costs: [Nat?]) -> List<Candidate> {
+  var found = List<Candidate>()
+  for place, cost in costs {
+    copied = cost else continue
+    saving = copied.checked_sub(Nat.from_u64(u64(alias_for(layout, place).bytes()))) else continue
+    if not saving.is_zero() { found.push(Candidate { place, saving }) }
+  }
+
+  found
 }
 
 fn alias_for(layout: Layout, id: Size) -> Alias {

@@ -1,7 +1,13 @@
 import ./fixtures { Shape, doubling_chain }
 import ./tree { Entry }
 
-fn plan_for(tree: Tree) -> Plan { make_plan(tree, expansion.full_sizes(tree)) }
+fn plan_for(tree: Tree, limit: u64? = none) -> Plan {
+  make_plan(tree, expansion.full_sizes(tree), limit.map(bytes => Nat.from_u64(bytes)))
+}
+
+fn Plan.bytes(self) -> u64 {
+  @size.bytes.to_u64() else panic("the tests' plans are small")
+}
 
 // The node at each real path, after the plan has been carried out by hand.
 fn carry_out(tree: Tree, plan: Plan) -> Map<Text, Size> {
@@ -58,6 +64,40 @@ test "every path keeps its file, and the predicted size is exact" (shape: Shape)
   plan = plan_for(tree)
   check_plan(tree, plan)
   expect plan.table.is_empty() == expansion.loops(tree).is_empty()
+}
+
+// Lowers the limit to one byte under each plan, until it's refused.
+test "each tighter limit takes one more alias, and the smallest plan stores nothing large twice" (
+  shape: Shape,
+) {
+  tree = shape.tree()
+  var plan = plan_for(tree)
+  loop {
+    expect plan_for(tree, plan.bytes()) == plan
+    tighter = plan_for(tree, plan.bytes() - 1) catch reason {
+      expect reason == :over_limit(plan.size.bytes)
+      break
+    }
+
+    check_plan(tree, tighter)
+    expect tighter.bytes() < plan.bytes() and tighter.table.size == plan.table.size + 1
+    plan = tighter
+  }
+
+  // No line of these tables is as long as 120 bytes.
+  output = carry_out(tree, plan)
+  for node, contents in tree.nodes {
+    if contents is :file(bytes) and bytes >= 120 {
+      expect output.values().count(n => n == node) == 1
+    }
+  }
+}
+
+test "a huge blowup is brought under the limit by its costliest repeats" {
+  tree = doubling_chain(70, bytes: 1000)
+  plan = plan_for(tree, 20_000)
+  check_plan(tree, plan)
+  expect plan.table.size == 67 and plan.size.files == Nat.from_u64(9)
 }
 
 test "a huge copy is planned without being made" {

@@ -55,5 +55,6 @@ pub fn decisions(plan: Plan) -> Text {
 pub fn refusal(reason: Refusal) -> Text {
   match reason {
     :table_name_taken => "the source has its own {aliases.file_name}, where the table has to go"
+    :over_limit(smallest) => "it can't fit: the smallest output has {counted(smallest, "byte")}"
   }
 }
