@@ -33,7 +33,7 @@ pub fn Shape.tree(self) -> Tree {
   for index, step in @steps.first_items(14) {
     (:file(parent, _) | :folder(parent) | :link(parent, _)) = step
     folder = folders[Int(parent) % folders.size]
-    var entry = Entry { name: "n{index}", node: children.size }
+    var entry = Entry { name: "n{index.zero_pad(2)}", node: children.size }
     match step {
       :file(_, bytes) => file_sizes[entry.node] = bytes
       :folder(_) => folders.push(entry.node)

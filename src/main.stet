@@ -9,7 +9,7 @@ import ./output
 import ./plan { Plan }
 import ./report
 import ./source { Source }
-import ./tree { top }
+import ./tree { InvalidPath, parse_path, top }
 
 // Copies a tree that's full of links as plain files and folders.
 type Command =
@@ -17,11 +17,12 @@ type Command =
   | write(source: cli.File, out: cli.File, Options)  // say the same, and make the copy
 
 data Options {
-  limit: Limit?,  // the most bytes that the copy may have, such as 40MB or 38MiB
+  limit: Limit?,       // the most bytes that the copy may have, such as 40MB or 38MiB
+  startup: cli.File?,  // a list of the paths that have to be real, one on each line
 }
 
 Command is cli.Cli
-Options is cli.Cli { limit as "--limit SIZE" }
+Options is cli.Cli { limit as "--limit SIZE", startup as "--startup FILE" }
 
 type Limit { bytes: u64 }
 
@@ -37,12 +38,29 @@ Limit is Shown, FromText {
 const refused = 1
 const failed = 2
 
+fn read_startup(list: Path) -> List<List<Text>> {
+  var paths = List<List<Text>>()
+  reader = io.reader(list)
+  reader.each_line(line => {
+    if not line.is_empty() and not line.starts_with("#") {
+      paths.push(parse_path(system.decode_file_name(line)))
+    }
+  })
+
+  paths
+}
+
 // Prints the prediction before anything is written.
 fn predict(folder: Path, options: Options) -> (Source, Plan) {
+  request = plan.Request {
+    limit: options.limit.map(limit => Nat.from_u64(limit.bytes)),
+    startup: if options.startup is some(list) { read_startup(list.path()) } else { [] },
+  }
+
   found = source.scan(folder)
   sizes = expansion.full_sizes(found.tree)
   io.write_stdout(report.findings(found, sizes[top]))
-  chosen = plan.make_plan(found.tree, sizes, options.limit.map(limit => Nat.from_u64(limit.bytes)))
+  chosen = plan.make_plan(found.tree, sizes, request)
   io.write_stdout(report.decisions(chosen))
   (found, chosen)
 }
@@ -71,6 +89,7 @@ fn main() -> u8 {
   run(command) catch failure {
     return match failure {
       source.LinkLeadsOutside(e) => stop(refused, "the link {e.link} leads outside, to {e.target}")
+      InvalidPath(e) => stop(failed, "{e.path}: a path has to be relative, with no .. in it")
       plan.Refusal(reason) => stop(refused, report.refusal(reason))
       OutputInsideSource(_) => stop(refused, "the output can't be inside the source")
       error.Error(e) => stop(failed, e.operator_message())

@@ -3,6 +3,7 @@ import file_details
 import io
 import server/scenarios {
   CommandResult, check_all_or_nothing, check_concurrent, main_host, read_file, run_command,
+  write_file,
 }
 import ./fixtures { make_source }
 
@@ -157,6 +158,38 @@ test "a limit that can't be met is refused, with the smallest that can" with sce
     expect result.stderr == "plaincopy: it can't fit: the smallest output has 1151 bytes\n"
     expect result.exit_code == 1 and not exists("out")
     expect run_command("plan app --limit lots").exit_code == 2
+  })
+}
+
+test "startup files are real, and one alias covers the rest of their folder" with scenarios {
+  (logo, sale) = ("l".repeat(100), "s".repeat(100))
+  lines = ["shared/logo = {logo}", "shared/sale = {sale}", "hi -> shared", "ta -> shared"]
+  with_source(lines.map(line => line[..]), () => {
+    write_file("list", "# The splash screen\r\n./hi/logo\r\n\r\nta/logo")
+    expect run_command("write app out --startup list --limit 400").exit_code == 0
+    expect listing() == [
+      "aliases.json = \{\n\"shared\": \"hi\",\n\"ta\": \"hi\"\n}\n",
+      "hi/",
+      "hi/logo = {logo}",
+      "hi/sale = {sale}",
+      "ta/",
+      "ta/logo = {logo}",
+    ]
+  })
+}
+
+test "a startup path that can't be made real is refused" with scenarios {
+  with_source(shop, () => {
+    for (path, exit_code, message) in [
+      ("hi/typo", 1, "the startup path hi/typo isn't in the source"),
+      ("hi/", 1, "the startup folder hi has a loop in it, so it never ends"),
+      ("hi/../shared", 2, "hi/../shared: a path has to be relative, with no .. in it"),
+    ] {
+      write_file("list", path)
+      result = run_command("write app out --startup list")
+      expect result.exit_code == exit_code and result.stderr == "plaincopy: {message}\n"
+      expect not exists("out")
+    }
   })
 }
 

@@ -2,14 +2,14 @@ import system { FakeDisk }
 import unix
 import ./expansion
 import ./fixtures { make_source }
-import ./plan { make_plan }
+import ./plan { Request, make_plan }
 import ./source { scan }
 
 with Fs, Disk, FileInfo, FileControl = FakeDisk.new(), Process = unix.FakeProcess.new()
 
 fn write_after(change: fn()) {
   found = scan("app")
-  plan = make_plan(found.tree, expansion.full_sizes(found.tree))
+  plan = make_plan(found.tree, expansion.full_sizes(found.tree), Request {})
   change()
   write(found, plan, "out")
 }

@@ -1,8 +1,9 @@
 import ./fixtures { Shape, doubling_chain }
 import ./tree { Entry }
 
-fn plan_for(tree: Tree, limit: u64? = none) -> Plan {
-  make_plan(tree, expansion.full_sizes(tree), limit.map(bytes => Nat.from_u64(bytes)))
+fn plan_for(tree: Tree, limit: u64? = none, startup: [List<Text>] = []) -> Plan {
+  request = Request { limit: limit.map(bytes => Nat.from_u64(bytes)), startup }
+  make_plan(tree, expansion.full_sizes(tree), request)
 }
 
 fn Plan.bytes(self) -> u64 {
@@ -66,31 +67,69 @@ test "every path keeps its file, and the predicted size is exact" (shape: Shape)
   expect plan.table.is_empty() == expansion.loops(tree).is_empty()
 }
 
+// Picks some of the paths that don't lead to a loop.
+fn pick_startup(tree: Tree, picks: [u8]) -> List<List<Text>> {
+  sizes = expansion.full_sizes(tree)
+  paths =
+    short_paths(tree).filter(((_, node)) => sizes[node] is not none).map(((names, _)) => names)
+  if paths.is_empty() { return [] }
+  picks.first_items(3).map(pick => paths[paths.size - 1 - Int(pick) % paths.size])
+}
+
+// The node of each path that's listed for startup, or is in a folder that is.
+fn needed_at_startup(tree: Tree, startup: [List<Text>]) -> Map<Text, Size> {
+  var needed = Map<Text, Size>()
+  var waiting = short_paths(tree).filter(((names, _)) => startup.has(names))
+  while waiting.pop() is some((names, node)) {
+    needed[names.join("/")] = node
+    for entry in tree.nodes[node].entries() { waiting.push((names + [entry.name], entry.node)) }
+  }
+
+  needed
+}
+
 // Lowers the limit to one byte under each plan, until it's refused.
-test "each tighter limit takes one more alias, and the smallest plan stores nothing large twice" (
+test "the rules hold at every limit, and each tighter one takes one more alias" (
   shape: Shape,
+  picks: List<u8>,
 ) {
   tree = shape.tree()
-  var plan = plan_for(tree)
+  startup = pick_startup(tree, picks)
+  needed = needed_at_startup(tree, startup)
+  var plan = plan_for(tree, none, startup)
   loop {
-    expect plan_for(tree, plan.bytes()) == plan
-    tighter = plan_for(tree, plan.bytes() - 1) catch reason {
+    check_plan(tree, plan)
+    output = carry_out(tree, plan)
+    for path, node in needed { expect output.get(path) == node }
+
+    expect plan_for(tree, plan.bytes(), startup.reversed()) == plan
+    tighter = plan_for(tree, plan.bytes() - 1, startup) catch reason {
       expect reason == :over_limit(plan.size.bytes)
       break
     }
 
-    check_plan(tree, tighter)
     expect tighter.bytes() < plan.bytes() and tighter.table.size == plan.table.size + 1
     plan = tighter
   }
 
-  // No line of these tables is as long as 120 bytes.
-  output = carry_out(tree, plan)
+  // In the smallest plan, only startup makes a file be stored twice, if it's larger than any alias.
+  stored = carry_out(tree, plan).values()
+  longest_line = 2 * stored.size * "n00/".size + 8
   for node, contents in tree.nodes {
-    if contents is :file(bytes) and bytes >= 120 {
-      expect output.values().count(n => n == node) == 1
+    if contents is :file(bytes) and bytes > longest_line {
+      expect stored.count(n => n == node) == max(1, needed.values().count(n => n == node))
     }
   }
+}
+
+test "a startup path may go around a loop" {
+  up = Entry { name: "up", node: 0, is_link: true }
+  tree = Tree { nodes: [:folder([Entry { name: "logo", node: 1 }, up]), :file(100)] }
+  plan = plan_for(tree, 150, [["up", "up", "logo"]])
+  check_plan(tree, plan)
+  expect plan.items.map(item => item.path) == ["", "up", "up/up", "up/up/logo"]
+  expect plan.table
+    == [Alias { path: "logo", target: "up/up/logo" }, Alias { path: "up", target: "" }]
 }
 
 test "a huge blowup is brought under the limit by its costliest repeats" {

@@ -11,6 +11,10 @@ import ./tree { top }
 // A file's name can hold a newline or a terminal's escape codes.
 fn line(text: Str) -> Text { "{printf.replace_control_chars(text)}\n" }
 
+fn shown(path: Str) -> Str {
+  if path == "" { "." } else { path }
+}
+
 // Numbers have no separators, so that they can be compared with what wc prints.
 fn counted(count: Nat, noun: Str) -> Text {
   if count.to_u64() is some(1) { "1 {noun}" } else { "{count.decimal()} {noun}s" }
@@ -46,7 +50,7 @@ pub fn findings(source: Source, full_size: Totals?) -> Text {
 pub fn decisions(plan: Plan) -> Text {
   var report = ""
   for alias in plan.table {
-    report += line("alias: {alias.path} -> {if alias.target == "" { "." } else { alias.target }}")
+    report += line("alias: {alias.path} -> {shown(alias.target)}")
   }
 
   report + line("output: {describe(plan.size)}, {plan.table.size} aliased")
@@ -55,6 +59,8 @@ pub fn decisions(plan: Plan) -> Text {
 pub fn refusal(reason: Refusal) -> Text {
   match reason {
     :table_name_taken => "the source has its own {aliases.file_name}, where the table has to go"
+    :startup_missing(path) => "the startup path {path} isn't in the source"
+    :startup_endless(path) => "the startup folder {shown(path)} has a loop in it, so it never ends"
     :over_limit(smallest) => "it can't fit: the smallest output has {counted(smallest, "byte")}"
   }
 }

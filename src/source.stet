@@ -93,6 +93,7 @@ fn Scan.read_folder(edit self, origin: Origin) -> List<Entry> {
     }
   }
 
+  entries.sort_by(entry => entry.name[..])
   entries
 }
 

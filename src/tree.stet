@@ -7,6 +7,7 @@ pub const top = 0
 // A name in a folder. If it's a symbolic link, `node` is what the link leads to in the end.
 pub data Entry { name: Text, node: Size, is_link: Bool = false }
 
+// A folder's entries are in the order of their names.
 pub type Node = file(bytes: u64) | folder(List<Entry>)
 
 pub fn Node.entries(self) -> [Entry] {
@@ -16,8 +17,25 @@ pub fn Node.entries(self) -> [Entry] {
   }
 }
 
+// Returns the position of the entry with this name.
+pub fn Node.find(self, name: Str) -> Size? {
+  entries = @entries()
+  index = entries.partition_point(entry => entry.name < name)
+  if index < entries.size and entries[index].name == name { index } else { none }
+}
+
 pub data Tree { nodes: List<Node> }
   where nodes.size > 0, nodes.all(node => node.entries().all(entry => entry.node < nodes.size))
+
+// Returns the node that these names lead to.
+pub fn Tree.follow(self, names: [Text]) -> Size? {
+  var node: Size = top
+  for name in names {
+    node = @nodes[node].entries()[try @nodes[node].find(name)].node
+  }
+
+  node
+}
 
 // Paths are relative to the top folder, whose own path is "".
 pub fn child_path(folder: Str, name: Str) -> Text {
@@ -26,3 +44,17 @@ pub fn child_path(folder: Str, name: Str) -> Text {
 
 expect child_path("", "hi") == "hi"
 expect child_path("hi", "pictures") == "hi/pictures"
+
+pub data InvalidPath { path: Text }
+
+// Splits a path that the user wrote into its names.
+pub fn parse_path(path: Str) -> List<Text> {
+  names = path.split('/').filter(name => name != "" and name != ".").map(name => "{name}")
+  if path.starts_with("/") or names.has("..") { fail InvalidPath { path } }
+  names
+}
+
+expect parse_path("./hi//pictures/") == ["hi", "pictures"]
+expect parse_path(".") == []
+expect parse_path("/hi") fails InvalidPath { .. }
+expect parse_path("hi/../ta") fails InvalidPath { .. }
