@@ -24,27 +24,29 @@ fn with_parents(path: Str) -> Path {
 }
 
 // A recipe for a small tree. Each step adds a name to a folder, and numbers that pick a folder or a
-// node wrap around.
+// node wrap around. A file or a folder that's outside is first reached by a link.
 pub data Shape { steps: List<Step> }
-pub type Step = file(parent: u8, bytes: u8) | folder(parent: u8) | link(parent: u8, to: u8)
+
+pub type Step =
+  | file(parent: u8, bytes: u8, is_outside: Bool)
+  | folder(parent: u8, is_outside: Bool)
+  | link(parent: u8, to: u8)
 
 pub fn Shape.tree(self) -> Tree {
   var children: List<List<Entry>> = [[]], file_sizes = Map<Int, u64>(), folders = [0].map(n => n)
   for index, step in @steps.first_items(14) {
-    (:file(parent, _) | :folder(parent) | :link(parent, _)) = step
+    (:file(parent, _, _) | :folder(parent, _) | :link(parent, _)) = step
     folder = folders[Int(parent) % folders.size]
     var entry = Entry { name: "n{index.zero_pad(2)}", node: children.size }
+    entry.is_link = step is :link(_, _) | :file(_, _, true) | :folder(_, true)
     match step {
-      :file(_, bytes) => file_sizes[entry.node] = bytes
-      :folder(_) => folders.push(entry.node)
-      :link(_, to) => {
-        // Counting back from the newest node makes fewer links lead to the top, which is a loop.
-        entry.node = children.size - 1 - Int(to) % children.size
-        entry.is_link = true
-      }
+      :file(_, bytes, _) => file_sizes[entry.node] = bytes
+      :folder(_, _) => folders.push(entry.node)
+      // Counting back from the newest node makes fewer links lead to the top, which is a loop.
+      :link(_, to) => entry.node = children.size - 1 - Int(to) % children.size
     }
 
-    if not entry.is_link { children.push([]) }
+    if step is not :link(_, _) { children.push([]) }
     children[folder].push(entry)
   }
 

@@ -37,6 +37,9 @@ pub fn lay_out(tree: Tree, startup: [List<Text>]) -> Layout {
   // things stay where the source has them.
   layout.find_homes(tree, place => place.is_startup)
   layout.find_homes(tree, place => not place.is_link)
+
+  // Only links reach what's outside the source.
+  layout.find_homes(tree, _ => true)
   layout
 }
 

@@ -17,12 +17,16 @@ type Command =
   | write(source: cli.File, out: cli.File, Options)  // say the same, and make the copy
 
 data Options {
-  limit: Limit?,       // the most bytes that the copy may have, such as 40MB or 38MiB
-  startup: cli.File?,  // a list of the paths that have to be real, one on each line
+  limit: Limit?,            // the most bytes that the copy may have, such as 40MB or 38MiB
+  startup: cli.File?,       // a list of the paths that have to be real, one on each line
+  outside: List<cli.File>,  // another folder that links may lead into
 }
 
 Command is cli.Cli
-Options is cli.Cli { limit as "--limit SIZE", startup as "--startup FILE" }
+
+Options is cli.Cli {
+  limit as "--limit SIZE", startup as "--startup FILE", outside as "--outside FOLDER"
+}
 
 type Limit { bytes: u64 }
 
@@ -57,7 +61,7 @@ fn predict(folder: Path, options: Options) -> (Source, Plan) {
     startup: if options.startup is some(list) { read_startup(list.path()) } else { [] },
   }
 
-  found = source.scan(folder)
+  found = source.scan(folder, options.outside.map(other => other.path()))
   sizes = expansion.full_sizes(found.tree)
   io.write_stdout(report.findings(found, sizes[top]))
   chosen = plan.make_plan(found.tree, sizes, request)
@@ -88,7 +92,8 @@ fn main() -> u8 {
   command = cli.read<Command>("plaincopy") catch e { return cli.report(e) }
   run(command) catch failure {
     return match failure {
-      source.LinkLeadsOutside(e) => stop(refused, "the link {e.link} leads outside, to {e.target}")
+      source.LinkLeadsOutside(e) =>
+        stop(refused, "the link {e.link} leads to {e.target}, which needs --outside")
       InvalidPath(e) => stop(failed, "{e.path}: a path has to be relative, with no .. in it")
       plan.Refusal(reason) => stop(refused, report.refusal(reason))
       OutputInsideSource(_) => stop(refused, "the output can't be inside the source")

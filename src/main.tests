@@ -74,9 +74,24 @@ test "names that reach no file are reported and left out" with scenarios {
 
 test "a link that leads outside is refused" with scenarios {
   with_source(["../app-keys/key = secret", "hi/key -> ../../app-keys/key"], () => {
-    stderr = "plaincopy: the link hi/key leads outside, to /here/app-keys/key\n"
+    stderr = "plaincopy: the link hi/key leads to /here/app-keys/key, which needs --outside\n"
     expect run_command("plan app") == CommandResult { exit_code: 1, stderr }
   })
+}
+
+test "links may lead into an outside folder, but not on from there" with scenarios {
+  logo = "l".repeat(100)
+  with_source(
+    ["../art/pictures/logo = {logo}"[..], "../art/unused = x", "hi -> ../art/pictures", "ta -> hi"],
+    () => {
+      expect run_command("write app out --outside art --limit 150").exit_code == 0
+      expect listing() == ["aliases.json = \{\n\"ta\": \"hi\"\n}\n", "hi/", "hi/logo = {logo}"]
+
+      main_host().run_function(() => make_source(["../art/pictures/up -> ../.."]))
+      expect run_command("plan app --outside art").stderr
+        == "plaincopy: the link /here/art/pictures/up leads to /here, which needs --outside\n"
+    },
+  )
 }
 
 test "the source has to be a folder" with scenarios {

@@ -50,17 +50,20 @@ type Identity = file(device: Int, inode: Int) | folder(Text)
 
 type Scan {
   top_path: Text,
+  allowed_folders: List<Text>,
   origins: List<Origin> = [],
   node_by_identity: Map<Identity, Size> = Map(),
   left_out: List<LeftOut> = [],
 }
 
-pub fn scan(folder: Path) -> Source {
+// Links may lead anywhere in `folder`, or in one of the `outside` folders.
+pub fn scan(folder: Path, outside: [Path] = []) -> Source {
   stat = io.stat(folder) else fail io.error(folder, :missing)
   if stat.kind is not :folder { fail io.error(folder, :not_folder) }
 
   top_path = io.real_path(folder)
-  var state = Scan { top_path }, nodes = List<Node>()
+  allowed_folders = outside.map(path => io.real_path(path)) + [top_path]
+  var state = Scan { top_path, allowed_folders }, nodes = List<Node>()
   _ = state.node_for(Origin { path: top_path, stat })
 
   // Reading a folder adds an origin for each new thing in it.
@@ -113,7 +116,7 @@ fn Scan.follow(self, link: Str) -> Target {
 
   stat = found else return :defective(:dangling)
   target = io.real_path(path)
-  if not is_within(target, @top_path) {
+  if not @allowed_folders.any(folder => is_within(target, folder)) {
     fail LinkLeadsOutside { link: below(@top_path, link), target }
   }
 
