@@ -2,8 +2,10 @@ import big { Nat }
 import cli
 import error
 import io
+import json
 import settings
 import system
+import ./aliases
 import ./expansion
 import ./output
 import ./plan { Plan }
@@ -15,6 +17,7 @@ import ./tree { InvalidPath, parse_path, top }
 type Command =
   | plan(source: cli.File, Options)  // say what the copy would hold, and write nothing
   | write(source: cli.File, out: cli.File, Options)  // say the same, and make the copy
+  | find(out: cli.File, path: Text)  // say where a path of the source is in a copy
 
 data Options {
   limit: Limit?,            // the most bytes that the copy may have, such as 40MB or 38MiB
@@ -77,10 +80,22 @@ fn write(folder: Path, out: Path, options: Options) {
   output.write(found, chosen, out)
 }
 
+data NotFound { path: Text }
+
+// Looks a path up as the app does.
+fn find(out: Path, path: Str) {
+  names = parse_path(path)
+  folder = io.Folder.open_to_read(out)
+  real = aliases.resolve(aliases.decode(folder.read(aliases.file_name)), names)
+  if folder.stat(real) is none { fail NotFound { path } }
+  io.write_stdout(system.raw_name_bytes("{report.shown(real)}\n"))
+}
+
 fn run(command: Command) {
   match command {
     :plan(folder, options) => _ = predict(folder.path(), options)
     :write(folder, out, options) => write(folder.path(), out.path(), options)
+    :find(out, path) => find(out.path(), path)
   }
 }
 
@@ -97,6 +112,8 @@ fn main() -> u8 {
       InvalidPath(e) => stop(failed, "{e.path}: a path has to be relative, with no .. in it")
       plan.Refusal(reason) => stop(refused, report.refusal(reason))
       OutputInsideSource(_) => stop(refused, "the output can't be inside the source")
+      NotFound(e) => stop(refused, "{e.path} isn't in the copy")
+      json.Error(e) => stop(failed, "{aliases.file_name}: {e}")
       error.Error(e) => stop(failed, e.operator_message())
       io.Error(e) => stop(failed, e.unquoted())
     }

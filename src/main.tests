@@ -208,6 +208,22 @@ test "a startup path that can't be made real is refused" with scenarios {
   })
 }
 
+test "find follows the table" with scenarios {
+  with_source(shop, () => {
+    expect run_command("write app out").exit_code == 0
+    expect run_command("find out hi/home/hi/home/shared/logo")
+      == CommandResult { stdout: "shared/logo\n" }
+    expect run_command("find out hi/home") == CommandResult { stdout: ".\n" }
+    expect run_command("find out hi/home/typo")
+      == CommandResult { exit_code: 1, stderr: "plaincopy: hi/home/typo isn't in the copy\n" }
+
+    for damaged in ["[", `{"hi": "../app"}`] {
+      write_file("out/aliases.json", damaged)
+      expect run_command("find out hi").exit_code == 2
+    }
+  })
+}
+
 test "an empty source gives just an empty table" with scenarios {
   with_source([], () => {
     expect run_command("write app out").exit_code == 0

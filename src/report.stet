@@ -11,7 +11,7 @@ import ./tree { top }
 // A file's name can hold a newline or a terminal's escape codes.
 fn line(text: Str) -> Text { "{printf.replace_control_chars(text)}\n" }
 
-fn shown(path: Str) -> Str {
+pub fn shown(path: Str) -> Str {
   if path == "" { "." } else { path }
 }
 
