@@ -4,6 +4,7 @@ import error
 import io
 import json
 import settings
+import sockets
 import system
 import ./aliases
 import ./expansion
@@ -74,10 +75,15 @@ fn predict(folder: Path, options: Options) -> (Source, Plan) {
 
 data OutputInsideSource {}
 
-fn write(folder: Path, out: Path, options: Options) {
-  if io.is_within(out, folder) { fail OutputInsideSource {} }
+fn write(folder: Path, out: cli.File, options: Options) {
+  if io.is_within(out.path(), folder) { fail OutputInsideSource {} }
   (found, chosen) = predict(folder, options)
-  output.write(found, chosen, out)
+  output.check_room("{out.setting().parent_folder()}", chosen.size)
+
+  // Ctrl-C cancels the write, which then removes its unfinished tree.
+  (_, received) =
+    sockets.until_signal([:int, :term, :hup], 1m, () => output.write(found, chosen, out.path()))
+  if received is some(signal) { Signals.exit_with_signal(signal) }
 }
 
 data NotFound { path: Text }
@@ -94,7 +100,7 @@ fn find(out: Path, path: Str) {
 fn run(command: Command) {
   match command {
     :plan(folder, options) => _ = predict(folder.path(), options)
-    :write(folder, out, options) => write(folder.path(), out.path(), options)
+    :write(folder, out, options) => write(folder.path(), out, options)
     :find(out, path) => find(out.path(), path)
   }
 }

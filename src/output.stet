@@ -1,14 +1,34 @@
 // Carries out a plan. The tree is built under a hidden name, and is renamed into place only if it
 // holds exactly what the plan predicted.
+import big { Nat }
 import file_details
 import file_trees { TreeWriter }
 import io
 import system
+import unix
 import ./aliases
 import ./plan { Item, Plan }
 import ./source { Source }
 import ./totals { Totals }
 import ./tree { child_path, top }
+
+// A blowup is refused before it fills the disk. This can't promise that the rest will fit.
+pub fn check_room(folder: Path, size: Totals) {
+  match FileInfo.disk_space(folder) {
+    :ok(space) => if is_too_large(size, space) { fail io.error(folder, :full) }
+    :failed(reason) => fail io.error(folder, reason)
+  }
+}
+
+// A disk gives 0 for a total that it doesn't know.
+fn is_too_large(size: Totals, space: unix.DiskSpace) -> Bool {
+  // Where inodes are made as they're needed, each still takes at least a byte.
+  free_inodes = if space.files > 0 { space.files_free } else { space.free }
+  space.total > 0
+    and (exceeds(size.bytes, space.free) or exceeds(size.files.add(size.folders), free_inodes))
+}
+
+fn exceeds(count: Nat, room: Int) -> Bool { count.compare(Nat.from_u64(u64(room))) > 0 }
 
 // Fails if there is already something at `out`.
 pub fn write(source: Source, plan: Plan, out: Path) {

@@ -1,5 +1,4 @@
 import system { FakeDisk }
-import unix
 import ./expansion
 import ./fixtures { make_source }
 import ./plan { Request, make_plan }
@@ -40,4 +39,15 @@ test "what's private or executable stays so" {
   for (name, mode) in [("run", 0o755), ("secret", 0o600), ("plain", 0o644), ("link", 0o700)] {
     expect file_details.metadata("out/{name}", follow: false)?.mode == mode
   }
+}
+
+test "a copy is too large if its bytes or its names don't fit" {
+  space = unix.DiskSpace { total: 900, free: 100, available: 50, files: 90, files_free: 10 }
+  expect not is_too_large(Totals.new(100, 5, 5), space)
+  expect is_too_large(Totals.new(101, 5, 5), space) and is_too_large(Totals.new(0, 5, 6), space)
+
+  uncounted = unix.DiskSpace { ..space, files: 0, files_free: 0 }
+  expect not is_too_large(Totals.new(100, 50, 5), uncounted)
+  expect is_too_large(Totals.new(0, 0, 1 << 60), uncounted)
+  expect not is_too_large(Totals.new(1 << 60), unix.DiskSpace { ..uncounted, total: 0, free: 0 })
 }
