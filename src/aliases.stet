@@ -12,8 +12,12 @@ pub const empty_table_bytes = 3
 pub fn Alias.bytes(self) -> Int { json.quote(@path).size + json.quote(@target).size + 4 }
 
 pub fn encode(table: [Alias]) -> Text {
+  claim result.size == empty_table_bytes + table.sum(alias => alias.bytes())
+
   var text = "\{"
   for index, alias in table {
+    invariant text.size == 1 + table[..index].sum(alias => alias.bytes())
+
     text += "\n{json.quote(alias.path)}: {json.quote(alias.target)}"
     text += if index + 1 < table.size { "," } else { "\n" }
   }

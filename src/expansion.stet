@@ -1,7 +1,7 @@
 // Works out how large a copy that follows every link would be, without making it.
 import graph { Graph }
 import ./totals { Totals }
-import ./tree { Node, Tree }
+import ./tree { Entry, Node, Tree }
 
 // The size of a node without anything that's in it.
 pub fn own_size(node: Node) -> Totals {
@@ -11,20 +11,47 @@ pub fn own_size(node: Node) -> Totals {
   }
 }
 
+// A file counts as itself, and a folder as itself and the full copy of each of its entries.
+pub spec fn adds_up(node: Node, size: Totals, sizes: [Totals?]) -> Bool {
+  match node {
+    :file(bytes) =>
+      size.bytes.value() == bytes and size.files.value() == 1 and size.folders.value() == 0
+    :folder(entries) => entries.all(entry => size_of(entry, sizes) is not none)
+      and size.bytes.value() == entries.sum(entry => size_of(entry, sizes)?.bytes.value() else 0)
+      and size.files.value() == entries.sum(entry => size_of(entry, sizes)?.files.value() else 0)
+      and size.folders.value()
+        == 1 + entries.sum(entry => size_of(entry, sizes)?.folders.value() else 0)
+  }
+}
+
+spec fn size_of(entry: Entry, sizes: [Totals?]) -> Totals? { sizes.get(entry.node) else none }
+
 // Returns the size of each node's full copy, or none if that copy would never end.
 pub fn full_sizes(tree: Tree) -> List<Totals?> {
+  claim result.size == tree.nodes.size
+  claim every node, size in result {
+    if size is some(totals) { adds_up(tree.nodes[node], totals, result) }
+  }
+
   var sizes: List<Totals?> = tree.nodes.map(_ => none)
 
   // A folder comes after all that's in it, apart from what leads back to the folder. So an entry
   // that has no size yet is on a loop, or leads to one.
   for node in as_graph(tree).postorder(List.filled_by(tree.nodes.size, node => node)) {
-    sizes[node] = full_size(tree.nodes[node], sizes)
+    invariant sizes.size == tree.nodes.size
+    invariant every other, size in sizes {
+      if size is some(totals) { adds_up(tree.nodes[other], totals, sizes) }
+    }
+
+    if sizes[node] is none { sizes[node] = full_size(tree.nodes[node], sizes) }
   }
 
   sizes
 }
 
 fn full_size(node: Node, sizes: [Totals?]) -> Totals? {
+  claim if result is some(size) { adds_up(node, size, sizes) }
+
   var size = own_size(node)
   for entry in node.entries() { size = size.plus(try sizes[entry.node]) }
   size
