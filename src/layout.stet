@@ -4,7 +4,12 @@
 //
 // A repeat with startup paths in it can still be aliased. It's then a real folder that holds just
 // those, and one line of the table covers the rest, however much that is.
-import ./tree { Tree, child_path, top }
+part proofs/layout
+
+import ./tree {
+  Tree, child_by_index, child_path, joined, joined_all, names_differ, parent_of_joined, parent_path,
+  top,
+}
 
 // A path of the output.
 pub data Place {
@@ -24,14 +29,27 @@ pub fn Place.is_kept(self) -> Bool { @first_child is not none }
 pub fn Place.is_always_real(self) -> Bool { @is_kept() or @is_startup }
 
 // A place comes after its parent. `homes` has each node's place.
-pub type Layout { pub readonly places: List<Place>, homes: List<Size?> }
+pub type Layout { pub readonly places: List<Place>, pub readonly homes: List<Size?> }
 
 // Each startup path has to be in the tree.
 pub fn lay_out(tree: Tree, startup: [List<Text>]) -> Layout {
+  claim result.mirrors(tree)
+  claim every place in result.places { result.homes[place.node] is not none }
+  claim every names in startup { is_marked(result.places, tree, names) }
+
   var layout = Layout { places: [Place { path: "", node: top }], homes: tree.nodes.map(_ => none) }
 
   // In this order, a folder is marked before its entries get places, so they inherit the mark.
-  for names in startup.sorted() { layout.mark_startup(tree, names) }
+  in_order = startup.sorted()
+  for index, names in in_order {
+    invariant layout.mirrors(tree)
+    invariant every done in in_order[..index] { is_marked(layout.places, tree, done) }
+
+    layout.mark_startup(tree, names)
+  }
+
+  prove every names in startup { in_order.has(names) }
+  prove every names in startup { is_marked(layout.places, tree, names) }
 
   // What has to be real anyway makes the best home, since then nothing is stored twice. Other
   // things stay where the source has them.
@@ -48,9 +66,18 @@ pub fn Layout.home(self, id: Size) -> Size {
 }
 
 fn Layout.mark_startup(edit self, tree: Tree, names: [Text]) {
+  proved require @mirrors(tree)
+  claim @mirrors(tree) and extends(@places, old @places)
+  claim is_marked(@places, tree, names)
+
   var id: Size = 0
-  for name in names {
+  for depth, name in names {
+    invariant @mirrors(tree) and id < @places.size and extends(@places, old @places)
+    invariant joined_all(@places[id].path, names[depth..]) == joined_all("", names)
+    invariant tree.reaches(@places[id].node, names[depth..]) == tree.reaches(top, names)
+
     index = tree.nodes[@places[id].node].find(name) else panic("a startup path isn't in the tree")
+    proof child_by_index(tree, @places[id].node, index)
     id = @keep(tree, id) + index
   }
 
@@ -58,9 +85,20 @@ fn Layout.mark_startup(edit self, tree: Tree, names: [Text]) {
 }
 
 // Keeps the first suitable place of each node that has no home yet.
-fn Layout.find_homes(edit self, tree: Tree, is_suitable: fn(Place) -> Bool) {
+fn Layout.find_homes(edit self, tree: Tree, is_suitable: pure fn(Place) -> Bool) {
+  proved require @mirrors(tree)
+  claim @mirrors(tree) and extends(@places, old @places)
+  claim every place in @places {
+    if is_suitable(place) { @homes[place.node] is not none }
+  }
+
   var id: Size = 0
   while id < @places.size {
+    invariant @mirrors(tree) and id <= @places.size and extends(@places, old @places)
+    invariant every place in @places[..id] {
+      if is_suitable(place) { @homes[place.node] is not none }
+    }
+
     if @homes[@places[id].node] is none and is_suitable(@places[id]) { _ = @keep(tree, id) }
     id += 1
   }
@@ -68,6 +106,17 @@ fn Layout.find_homes(edit self, tree: Tree, is_suitable: fn(Place) -> Bool) {
 
 // Makes a place real, and its node's home if that has none. Returns its first child.
 fn Layout.keep(edit self, tree: Tree, id: Size) -> Size {
+  proved require @mirrors(tree) and id < @places.size
+  claim @mirrors(tree)
+  claim @places.size >= old @places.size
+  claim every other, place in old @places {
+    @places[other] == if other == id { Place { ..place, first_child: result } } else { place }
+  }
+
+  claim every node, home in old @homes {
+    if home is not none { @homes[node] == home }
+  }
+
   place = @places[id]
   if place.first_child is some(first) { return first }
 
@@ -75,15 +124,40 @@ fn Layout.keep(edit self, tree: Tree, id: Size) -> Size {
   if is_home { @homes[place.node] = id }
 
   first = @places.size
+  entries = tree.nodes[place.node].entries()
+  children = List.filled_by(entries.size, index => Place {
+    path: child_path(place.path, entries[index].name),
+    node: entries[index].node,
+    is_link: entries[index].is_link,
+    is_startup: place.is_startup,
+    branch: if is_home { first + index } else { place.branch },
+  })
+
+  prove every i in 0..entries.size {
+    parent_path(children[i].path) == place.path and children[i].path != ""
+  } by {
+    parent_of_joined(place.path, entries[i].name)
+  }
+
+  prove every j in 0..entries.size {
+    every i in 0..j { children[i].path != children[j].path }
+  } by {
+    names_differ(tree, place.node, i, j)
+  }
+
+  prove not has_kept(@places, place.path)
+  prove every other in @places {
+    every child in children { other.path != child.path }
+  }
+
   @places[id].first_child = first
-  for entry in tree.nodes[place.node].entries() {
-    @places.push(Place {
-      path: child_path(place.path, entry.name),
-      node: entry.node,
-      is_link: entry.is_link,
-      is_startup: place.is_startup,
-      branch: if is_home { @places.size } else { place.branch },
-    })
+  @places.append(children)
+  prove has_unique_paths(@places)
+  prove has_kept(@places, @places[id].path)
+  prove every other in 1..first { has_kept(@places, parent_path(@places[other].path)) }
+  prove @has_children(tree, id)
+  prove every other in 0..first {
+    if other != id { @has_children(tree, other) }
   }
 
   first

@@ -60,6 +60,8 @@ fn read_startup(list: Path) -> List<List<Text>> {
 
 // Prints the prediction before anything is written.
 fn predict(folder: Path, options: Options) -> (Source, Plan) {
+  claim never uses files except [files.read]
+
   request = plan.Request {
     limit: options.limit.map(limit => Nat.from_u64(limit.bytes)),
     startup: if options.startup is some(list) { read_startup(list.path()) } else { [] },

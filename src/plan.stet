@@ -1,17 +1,57 @@
 // Decides which repeats are copied and which are aliased, and predicts the output's size.
+part proofs/plan
+
 import big { Nat }
 import ./aliases { Alias }
 import ./choice { Candidate }
 import ./expansion
-import ./layout { Layout, lay_out }
+import ./layout { Layout, Place, has_kept, lay_out }
 import ./totals { Totals }
-import ./tree { Tree }
+import ./tree { Tree, joined, joined_all, parent_of_joined, top }
 
 // Something to write. If it's whole, a full copy of everything in it is written too.
 pub data Item { path: Text, node: Size, is_whole: Bool }
 
 // A folder's item comes before those in it. `size` includes the top folder and the table's file.
 pub data Plan { items: List<Item>, table: List<Alias>, size: Totals }
+
+spec fn item_at(items: [Item], path: [u8]) -> Item? { items.first_where(item => item.path == path) }
+
+spec fn redirected(table: [Alias], path: [u8]) -> [u8] {
+  if table.find_where(alias => alias.path == path) is some(index) {
+    table[index].target
+  } else {
+    path
+  }
+}
+
+// The node that the app finds in the output, when it looks `names` up from the real `path`.
+pub spec fn Plan.finds(self, tree: Tree, path: [u8], names: [Text]) -> Int? {
+  item = try item_at(@items, path)
+  if names.size == 0 { return item.node }
+  if item.is_whole {
+    return if meets_alias(@table, path, names) { none } else { tree.reaches(item.node, names) }
+  }
+
+  @finds(tree, redirected(@table, joined(path, names[0])), names[1..])
+}
+
+spec fn meets_alias(table: [Alias], path: [u8], names: [Text]) -> Bool {
+  if names.size == 0 { return false }
+  next = joined(path, names[0])
+  table.any(alias => alias.path == next) or meets_alias(table, next, names[1..])
+}
+
+pub spec fn Plan.loses_no_path(self, tree: Tree) -> Bool {
+  every names: List<Text> {
+    if tree.reaches(top, names) is some(node) { @finds(tree, "", names) == node }
+  }
+}
+
+// The path is written under its own name, as what it is in the source.
+pub spec fn Plan.has_real(self, tree: Tree, names: [Text]) -> Bool {
+  item_at(@items, joined_all("", names)) is some(item) and tree.reaches(top, names) == item.node
+}
 
 // `limit` is in bytes. A startup path is given by its names, and may be a folder.
 pub data Request { limit: Nat? = none, startup: List<List<Text>> = [] }
@@ -24,6 +64,13 @@ pub type Refusal =
 
 // `sizes` are the tree's full sizes.
 pub fn make_plan(tree: Tree, sizes: [Totals?], request: Request) -> Plan {
+  claim if succeeds { result.loses_no_path(tree) }
+  claim if succeeds {
+    every names in request.startup { result.has_real(tree, names) }
+  }
+
+  claim if succeeds and request.limit is some(limit) { result.size.bytes.value() <= limit.value() }
+
   if tree.follow([aliases.file_name]) is not none { fail Refusal.table_name_taken }
   for names in request.startup {
     node = tree.follow(names) else fail Refusal.startup_missing(names.join("/"))
@@ -75,19 +122,72 @@ fn alias_for(layout: Layout, id: Size) -> Alias {
   Alias { path: layout.places[id].path, target: layout.places[layout.home(id)].path }
 }
 
+// Any choice of aliases gives a correct plan, so the choice can change with no new proof.
 fn assemble(tree: Tree, sizes: [Totals?], layout: Layout, is_aliased: [Bool]) -> Plan {
-  var items = List<Item>(), table = List<Alias>()
+  proved require is_finished(layout, tree, is_aliased)
+  claim result.loses_no_path(tree)
+  claim has_items(result.items, layout, is_aliased)
+
+  items = items_for(tree, layout, is_aliased)
+  table = table_for(tree, layout, is_aliased)
+  var size = Totals.new(u64(aliases.encode(table).size), files: 1)
+  for item in items { size = size.plus(item.size(tree, sizes)) }
+
+  plan = Plan { items, table, size }
+  prove every names: List<Text> {
+    if tree.reaches(top, names) is some(node) { plan.finds(tree, "", names) == node }
+  } by {
+    finds_same(plan, tree, layout, is_aliased, 0, names)
+  }
+
+  plan
+}
+
+fn items_for(tree: Tree, layout: Layout, is_aliased: [Bool]) -> List<Item> {
+  proved require is_finished(layout, tree, is_aliased)
+  claim has_items(result, layout, is_aliased)
+
+  var items = List<Item>()
   for id, place in layout.places {
-    if is_aliased[id] { table.push(alias_for(layout, id)) }
+    invariant every item in items {
+      any done in 0..id { is_item_for(item, layout.places[done]) }
+    }
+
+    invariant every done in 0..id {
+      if is_written(layout.places[done], is_aliased) {
+        any item in items { is_item_for(item, layout.places[done]) }
+      }
+    }
+
     if place.is_always_real() or not is_aliased[place.branch] {
       items.push(Item { path: place.path, node: place.node, is_whole: not place.is_kept() })
     }
   }
 
+  items
+}
+
+fn table_for(tree: Tree, layout: Layout, is_aliased: [Bool]) -> List<Alias> {
+  proved require is_finished(layout, tree, is_aliased)
+  claim has_aliases(result, layout, is_aliased)
+
+  var table = List<Alias>()
+  for id in 0..layout.places.size {
+    invariant every alias in table {
+      any done in 0..id { is_aliased[done] and is_alias_for(alias, layout, done) }
+    }
+
+    invariant every done in 0..id {
+      if is_aliased[done] {
+        any alias in table { is_alias_for(alias, layout, done) }
+      }
+    }
+
+    if is_aliased[id] { table.push(alias_for(layout, id)) }
+  }
+
   table.sort_by(alias => alias.path[..])
-  var size = Totals.new(u64(aliases.encode(table).size), files: 1)
-  for item in items { size = size.plus(item.size(tree, sizes)) }
-  Plan { items, table, size }
+  table
 }
 
 fn Item.size(self, tree: Tree, sizes: [Totals?]) -> Totals {

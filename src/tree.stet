@@ -1,13 +1,14 @@
 // The source as a graph. It has one node for each file and each folder, however many paths lead
 // there, so it stays small even if its expansion is huge or never ends.
+part proofs/tree
 
 // The node of the source's top folder.
 pub const top = 0
 
 // A name in a folder. If it's a symbolic link, `node` is what the link leads to in the end.
 pub data Entry { name: Text, node: Size, is_link: Bool = false }
+  where not name.is_empty(), not name.has('/')
 
-// A folder's entries are in the order of their names.
 pub type Node = file(bytes: u64) | folder(List<Entry>)
 
 pub fn Node.entries(self) -> [Entry] {
@@ -19,13 +20,21 @@ pub fn Node.entries(self) -> [Entry] {
 
 // Returns the position of the entry with this name.
 pub fn Node.find(self, name: Str) -> Size? {
+  claim if result is some(index) { index < @entries().size and @entries()[index].name == name }
+
   entries = @entries()
   index = entries.partition_point(entry => entry.name < name)
   if index < entries.size and entries[index].name == name { index } else { none }
 }
 
 pub data Tree { nodes: List<Node> }
-  where nodes.size > 0, nodes.all(node => node.entries().all(entry => entry.node < nodes.size))
+  where nodes.size > 0,
+    nodes.all(node => node.entries().all(entry => entry.node < nodes.size)),
+    nodes.all(node => is_in_order(node.entries()))
+
+fn is_in_order(entries: [Entry]) -> Bool {
+  every i in 1..entries.size { entries[i - 1].name < entries[i].name }
+}
 
 // Returns the node that these names lead to.
 pub fn Tree.follow(self, names: [Text]) -> Size? {
@@ -39,6 +48,8 @@ pub fn Tree.follow(self, names: [Text]) -> Size? {
 
 // Paths are relative to the top folder, whose own path is "".
 pub fn child_path(folder: Str, name: Str) -> Text {
+  claim result == joined(folder, name)
+
   if folder.is_empty() { name } else { "{folder}/{name}" }
 }
 

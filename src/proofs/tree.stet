@@ -1,0 +1,55 @@
+// The terms that claims use for paths, and facts about them.
+part of tree
+
+// What the names lead to from `node`, as the claims see it.
+pub spec fn Tree.reaches(self, node: Int, names: [Text]) -> Int? {
+  if names.size == 0 { return node }
+  @reaches(try @child(node, names[0]), names[1..])
+}
+
+pub spec fn Tree.child(self, node: Int, name: [u8]) -> Int? {
+  entries = (try @nodes.get(node)).entries()
+  entries[try entries.find_where(entry => entry.name == name)].node
+}
+
+pub proof fn child_by_index(tree: Tree, node: Int, index: Int) {
+  require 0 <= node < tree.nodes.size and 0 <= index < tree.nodes[node].entries().size
+  claim tree.child(node, tree.nodes[node].entries()[index].name)
+    == tree.nodes[node].entries()[index].node
+
+  prove every i in 0..index {
+    tree.nodes[node].entries()[i].name != tree.nodes[node].entries()[index].name
+  } by {
+    names_differ(tree, node, i, index)
+  }
+}
+
+pub spec fn joined(folder: [u8], name: [u8]) -> [u8] {
+  if folder.size == 0 { name } else { folder + ['/'] + name }
+}
+
+pub spec fn joined_all(folder: [u8], names: [Text]) -> [u8] {
+  if names.size == 0 { folder } else { joined_all(joined(folder, names[0]), names[1..]) }
+}
+
+pub spec fn parent_path(path: [u8]) -> [u8] {
+  if path.size == 0 { return [] }
+  rest = path[..path.size - 1]
+  if path[path.size - 1] == '/' { rest } else { parent_path(rest) }
+}
+
+pub proof fn parent_of_joined(folder: [u8], name: [u8]) {
+  require not name.has('/')
+  claim parent_path(joined(folder, name)) == folder
+  decreases name.size
+
+  if name.size > 0 { parent_of_joined(folder, name[..name.size - 1]) }
+}
+
+pub proof fn names_differ(tree: Tree, node: Int, i: Int, j: Int) {
+  require 0 <= node < tree.nodes.size and 0 <= i < j < tree.nodes[node].entries().size
+  claim tree.nodes[node].entries()[i].name < tree.nodes[node].entries()[j].name
+  decreases j
+
+  if i < j - 1 { names_differ(tree, node, i, j - 1) }
+}
