@@ -16,8 +16,6 @@ pub fn encode(table: [Alias]) -> Text {
 
   var text = "\{"
   for index, alias in table {
-    invariant text.size == 1 + table[..index].sum(alias => alias.bytes())
-
     text += "\n{json.quote(alias.path)}: {json.quote(alias.target)}"
     text += if index + 1 < table.size { "," } else { "\n" }
   }

@@ -43,10 +43,24 @@ pub fn full_sizes(tree: Tree) -> List<Totals?> {
       if size is some(totals) { adds_up(tree.nodes[other], totals, sizes) }
     }
 
-    if sizes[node] is none { sizes[node] = full_size(tree.nodes[node], sizes) }
+    if sizes[node] is not none { continue }
+    spec before = sizes
+    sizes[node] = full_size(tree.nodes[node], sizes)
+
+    // A new size changes none of the sums that were known.
+    prove every other, size in sizes {
+      if size is some(totals) { adds_up(tree.nodes[other], totals, sizes) }
+    } by {
+      if size is some(totals) { still_adds_up(tree.nodes[other], totals, before, sizes) }
+    }
   }
 
   sizes
+}
+
+proof fn still_adds_up(node: Node, size: Totals, before: [Totals?], after: [Totals?]) {
+  require every index, known in before { known is none or after.get(index) == some(known) }
+  claim if adds_up(node, size, before) { adds_up(node, size, after) }
 }
 
 fn full_size(node: Node, sizes: [Totals?]) -> Totals? {

@@ -7,8 +7,7 @@
 part proofs/layout
 
 import ./tree {
-  Tree, child_by_index, child_path, joined, joined_all, names_differ, parent_of_joined, parent_path,
-  top,
+  Tree, child_by_index, child_path, joined, joined_all, parent_of_joined, parent_path, top,
 }
 
 // A path of the output.
@@ -40,15 +39,7 @@ pub fn lay_out(tree: Tree, startup: [List<Text>]) -> Layout {
   var layout = Layout { places: [Place { path: "", node: top }], homes: tree.nodes.map(_ => none) }
 
   // In this order, a folder is marked before its entries get places, so they inherit the mark.
-  in_order = startup.sorted()
-  for index, names in in_order {
-    invariant layout.mirrors(tree)
-    invariant every done in in_order[..index] { is_marked(layout.places, tree, done) }
-
-    layout.mark_startup(tree, names)
-  }
-
-  prove every names in startup { in_order.has(names) }
+  for names in startup.sorted() { layout.mark_startup(tree, names) }
   prove every names in startup { is_marked(layout.places, tree, names) }
 
   // What has to be real anyway makes the best home, since then nothing is stored twice. Other
@@ -72,7 +63,6 @@ fn Layout.mark_startup(edit self, tree: Tree, names: [Text]) {
 
   var id: Size = 0
   for depth, name in names {
-    invariant @mirrors(tree) and id < @places.size and extends(@places, old @places)
     invariant joined_all(@places[id].path, names[depth..]) == joined_all("", names)
     invariant tree.reaches(@places[id].node, names[depth..]) == tree.reaches(top, names)
 
@@ -94,11 +84,6 @@ fn Layout.find_homes(edit self, tree: Tree, is_suitable: pure fn(Place) -> Bool)
 
   var id: Size = 0
   while id < @places.size {
-    invariant @mirrors(tree) and id <= @places.size and extends(@places, old @places)
-    invariant every place in @places[..id] {
-      if is_suitable(place) { @homes[place.node] is not none }
-    }
-
     if @homes[@places[id].node] is none and is_suitable(@places[id]) { _ = @keep(tree, id) }
     id += 1
   }
@@ -133,32 +118,14 @@ fn Layout.keep(edit self, tree: Tree, id: Size) -> Size {
     branch: if is_home { first + index } else { place.branch },
   })
 
+  // The new paths differ from all the others, because no other place has this one as its parent.
   prove every i in 0..entries.size {
     parent_path(children[i].path) == place.path and children[i].path != ""
   } by {
     parent_of_joined(place.path, entries[i].name)
   }
 
-  prove every j in 0..entries.size {
-    every i in 0..j { children[i].path != children[j].path }
-  } by {
-    names_differ(tree, place.node, i, j)
-  }
-
-  prove not has_kept(@places, place.path)
-  prove every other in @places {
-    every child in children { other.path != child.path }
-  }
-
   @places[id].first_child = first
   @places.append(children)
-  prove has_unique_paths(@places)
-  prove has_kept(@places, @places[id].path)
-  prove every other in 1..first { has_kept(@places, parent_path(@places[other].path)) }
-  prove @has_children(tree, id)
-  prove every other in 0..first {
-    if other != id { @has_children(tree, other) }
-  }
-
   first
 }

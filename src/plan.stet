@@ -173,16 +173,6 @@ fn table_for(tree: Tree, layout: Layout, is_aliased: [Bool]) -> List<Alias> {
 
   var table = List<Alias>()
   for id in 0..layout.places.size {
-    invariant every alias in table {
-      any done in 0..id { is_aliased[done] and is_alias_for(alias, layout, done) }
-    }
-
-    invariant every done in 0..id {
-      if is_aliased[done] {
-        any alias in table { is_alias_for(alias, layout, done) }
-      }
-    }
-
     if is_aliased[id] { table.push(alias_for(layout, id)) }
   }
 

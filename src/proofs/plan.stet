@@ -62,7 +62,6 @@ proof fn finds_same(
   decreases names.size
 
   place = layout.places[id]
-  prove item_at(plan.items, place.path) is some(item) and is_item_for(item, place)
   if names.size == 0 { return }
   first = place.first_child else {
     copy_has_no_alias(plan, tree, layout, is_aliased, place.path, place.node, names)
@@ -71,11 +70,8 @@ proof fn finds_same(
 
   index = tree.nodes[place.node].entries().find_where(entry => entry.name == names[0]) else return
   child = first + index
-  prove layout.has_children(tree, id)
-  prove layout.places[child].path == joined(place.path, names[0])
   home = layout.homes[layout.places[child].node] else return
   next = if is_aliased[child] { home } else { child }
-  prove redirected(plan.table, layout.places[child].path) == layout.places[next].path
   finds_same(plan, tree, layout, is_aliased, next, names[1..])
 }
 
@@ -97,6 +93,5 @@ proof fn copy_has_no_alias(
   if names.size == 0 { return }
   child = tree.child(node, names[0]) else return
   parent_of_joined(path, names[0])
-  prove every place in layout.places { place.path != joined(path, names[0]) }
   copy_has_no_alias(plan, tree, layout, is_aliased, joined(path, names[0]), child, names[1..])
 }

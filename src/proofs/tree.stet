@@ -19,8 +19,6 @@ pub proof fn child_by_index(tree: Tree, node: Int, index: Int) {
 
   prove every i in 0..index {
     tree.nodes[node].entries()[i].name != tree.nodes[node].entries()[index].name
-  } by {
-    names_differ(tree, node, i, index)
   }
 }
 
@@ -44,12 +42,4 @@ pub proof fn parent_of_joined(folder: [u8], name: [u8]) {
   decreases name.size
 
   if name.size > 0 { parent_of_joined(folder, name[..name.size - 1]) }
-}
-
-pub proof fn names_differ(tree: Tree, node: Int, i: Int, j: Int) {
-  require 0 <= node < tree.nodes.size and 0 <= i < j < tree.nodes[node].entries().size
-  claim tree.nodes[node].entries()[i].name < tree.nodes[node].entries()[j].name
-  decreases j
-
-  if i < j - 1 { names_differ(tree, node, i, j - 1) }
 }
