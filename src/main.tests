@@ -224,6 +224,16 @@ test "find follows the table" with scenarios {
   })
 }
 
+test "what can't be read fails the run, and isn't left out" with scenarios {
+  with_source(shop, () => {
+    path = each("app/shared", "app/shared/logo")
+    main_host().run_function(() => file_details.chmod(system.any_path(path), 0))
+    result = run_command("write app out")
+    expect result.exit_code == 2 and result.stderr.contains("denied")
+    expect not exists("out")
+  })
+}
+
 test "an empty source gives just an empty table" with scenarios {
   with_source([], () => {
     expect run_command("write app out").exit_code == 0
