@@ -44,7 +44,7 @@ pub fn lay_out(tree: Tree, startup: [List<Text>]) -> Layout {
 
   // What has to be real anyway makes the best home, since then nothing is stored twice. Other
   // things stay where the source has them.
-  layout.find_homes(tree, place => place.is_startup)
+  layout.keep_startup(tree)
   layout.find_homes(tree, place => not place.is_link)
 
   // Only links reach what's outside the source.
@@ -72,6 +72,24 @@ fn Layout.mark_startup(edit self, tree: Tree, names: [Text]) {
   }
 
   @places[id].is_startup = true
+}
+
+// Keeps each node's first startup place. A folder's is kept even if it has a home already, since
+// the things in it may not.
+fn Layout.keep_startup(edit self, tree: Tree) {
+  proved require @mirrors(tree)
+  claim @mirrors(tree) and extends(@places, old @places)
+
+  var id: Size = 0, is_seen = tree.nodes.map(_ => false)
+  while id < @places.size {
+    node = @places[id].node
+    if @places[id].is_startup and not is_seen[node] {
+      is_seen[node] = true
+      _ = @keep(tree, id)
+    }
+
+    id += 1
+  }
 }
 
 // Keeps the first suitable place of each node that has no home yet.

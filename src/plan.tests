@@ -122,6 +122,21 @@ test "the rules hold at every limit, and each tighter one takes one more alias" 
   }
 }
 
+test "a startup folder's files aren't stored again in the folder's home" {
+  tree = Tree {
+    nodes: [
+      :folder([Entry { name: "hi", node: 1 }, Entry { name: "ta", node: 1, is_link: true }]),
+      :folder([Entry { name: "logo", node: 2 }, Entry { name: "sale", node: 3 }]),
+      :file(10),
+      :file(1000),
+    ],
+  }
+
+  plan = plan_for(tree, 1100, [["hi", "logo"], ["ta"]])
+  check_plan(tree, plan)
+  expect plan.table == [Alias { path: "hi/sale", target: "ta/sale" }]
+}
+
 test "a startup path may go around a loop" {
   up = Entry { name: "up", node: 0, is_link: true }
   tree = Tree { nodes: [:folder([Entry { name: "logo", node: 1 }, up]), :file(100)] }
