@@ -18,3 +18,26 @@
 4. The output is never over the size limit, and its table is no longer than that takes.
 5. The output has only plain files and folders, and no loop makes a run go on forever.
 6. The output appears whole or not at all, and nothing that was already on the disk is changed.
+
+## Other rules
+- Hard links are repeats, as symbolic links are. Separate files with the same bytes aren't.
+- A dangling link, a circle of links, a pipe, a socket or a device is reported and left out. A file
+  or a folder that can't be read fails the run.
+- Every link that's on a loop is reported. A repeat that's on a loop, or leads to one, is always
+  aliased, and a startup folder that has a loop in it is refused.
+- An alias points to a startup path of its file or folder if there is one, and otherwise to where
+  the source stores it. So a real folder of the source can become an alias.
+- "Fewest aliases" and "smallest output" take those targets as given. Others might have shorter paths.
+- The limit is only on bytes, so a repeat that's no larger than its line in the table is always
+  copied, however many empty files or folders it has.
+- The counts of the output include its top folder and the table's file.
+- A write is refused if the disk lacks the bytes or the inodes for it, if the output exists, or if
+  it would be inside the source.
+- A source with its own aliases.json at the top is refused. A write fails if the source has a name
+  like .partial-tree-of-NAME anywhere, since that marks an unfinished write.
+- A write that's killed outright leaves .partial-tree-of-NAME beside the output, until the next
+  write to that name. Ctrl-C, SIGTERM and SIGHUP leave nothing.
+- A copy stays executable or private if its original is, and a private source gives a private output.
+  Owners, times and attributes aren't kept.
+- In the table, a byte B of a name that isn't UTF-8 is written as the character U+10FE00 + B.
+- A file's own absolute path has to fit the system's 4,095 bytes. Paths of the output can be longer.
