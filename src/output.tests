@@ -30,6 +30,8 @@ test "a file that's swapped for a link after the scan isn't copied" {
   expect not io.exists("out")
 }
 
+fn mode_at(path: Path) -> Int? { file_details.metadata(path, follow: false)?.mode }
+
 test "what's private or executable stays so" {
   make_source(["run = x", "secret = x", "plain = x", "inner/", "link -> inner"])
   file_details.chmod("app/run", 0o755)
@@ -37,8 +39,34 @@ test "what's private or executable stays so" {
   file_details.chmod("app/inner", 0o700)
   write_after(() => {})
   for (name, mode) in [("run", 0o755), ("secret", 0o600), ("plain", 0o644), ("link", 0o700)] {
-    expect file_details.metadata("out/{name}", follow: false)?.mode == mode
+    expect mode_at("out/{name}") == mode
   }
+}
+
+test "the output is as private as the source's top folder" {
+  make_source(["inner/logo = x"])
+  (source_mode, mode, file_mode) = each(
+    (0o700, 0o700, 0o600),
+    (0o750, 0o750, 0o640),
+    (0o705, 0o705, 0o604),
+    (0o755, 0o755, 0o644),
+    (0o555, 0o755, 0o644),
+    (0o711, 0o700, 0o600),
+    (0o744, 0o700, 0o600),  // Others can list this folder, but can't open anything in it.
+    (0o754, 0o750, 0o640),
+  )
+  file_details.chmod("app", source_mode)
+  write_after(() => {})
+  expect mode_at("out") == mode and mode_at("out/inner") == mode
+  expect mode_at("out/inner/logo") == file_mode and mode_at("out/aliases.json") == file_mode
+}
+
+test "a folder that others can't enter stays closed to them" {
+  make_source(["inner/logo = x", "link -> inner"])
+  (source_mode, mode) = each((0o744, 0o700), (0o754, 0o750), (0o745, 0o705), (0o711, 0o711))
+  file_details.chmod("app/inner", source_mode)
+  write_after(() => {})
+  expect mode_at("out/inner") == mode and mode_at("out/link") == mode
 }
 
 test "a copy is too large if its bytes or its names don't fit" {
