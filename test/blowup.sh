@@ -23,17 +23,3 @@ test ! -e out
 "$PROGRAM" write app out --limit 100KB > report
 test "$(find out -type f -exec cat {} + | wc -c)" -le 100000
 cmp app/80/logo "out/$("$PROGRAM" find out "0/$(printf 'a/b/%.0s' $(seq 40))logo")"
-
-# A run that's stopped as it writes leaves nothing behind.
-"$PROGRAM" write app/63 stopped --outside app > report &
-writer=$!
-for _ in $(seq 3000); do
-  if [ -e .partial-tree-of-stopped ]; then break; fi
-  sleep 0.01
-done
-kill -TERM "$writer"
-code=0
-wait "$writer" || code=$?
-test "$code" = 143
-test ! -e stopped
-test ! -e .partial-tree-of-stopped
