@@ -94,6 +94,30 @@ test "links may lead into an outside folder, but not on from there" with scenari
   )
 }
 
+test "every outside folder counts, and no other does" with scenarios {
+  lines = ["../a/x = 1", "../b/x = 2", "../c/x = 3", "a -> ../a/x", "b -> ../b/x", "c -> ../c"]
+  with_source(lines, () => {
+    for (options, link, target) in [
+      ("--outside b --outside c", "a", "a/x"),
+      ("--outside a --outside c", "b", "b/x"),
+      ("--outside a --outside b", "c", "c"),
+    ] {
+      stderr = "plaincopy: the link {link} leads to /here/{target}, which needs --outside\n"
+      expect run_command("write app out {options}") == CommandResult { exit_code: 1, stderr }
+    }
+
+    expect run_command("write app out --outside a --outside b --outside c").exit_code == 0
+    expect listing() == ["a = 1", "aliases.json = \{}\n", "b = 2", "c/", "c/x = 3"]
+  })
+}
+
+test "a name can't add a line to the report" with scenarios {
+  with_source(["a\noutput: 0 files -> gone"], () => {
+    lines = run_command("plan app").stdout.lines().map(line => "{line.cut(':').0}")
+    expect lines == ["left out", "source", "full expansion", "output"]
+  })
+}
+
 test "the source has to be a folder" with scenarios {
   with_source(["file = x"], () => {
     expect run_command("plan gone")
@@ -250,6 +274,28 @@ test "the output can't replace anything, or go inside the source" with scenarios
       exit_code: 1,
       stderr: "plaincopy: the output can't be inside the source\n",
     }
+  })
+}
+
+test "the output needs a free name in a folder that exists" with scenarios {
+  with_source(shop + ["../empty/", "../link -> gone"], () => {
+    (out, message) = each(
+      ("empty", "empty: it already exists"),
+      ("link", "link: it already exists"),
+      ("gone/out", "gone: no such file or folder"),
+    )
+    result = run_command("write app {out}")
+    expect (result.exit_code, result.stderr) == (2, "plaincopy: {message}\n")
+    expect not exists("gone") and not exists("empty/aliases.json")
+  })
+}
+
+test "a source with a table of its own is refused" with scenarios {
+  with_source(["aliases.json = mine"], () => {
+    result = run_command("write app out")
+    expect result.stderr
+      == "plaincopy: the source has its own aliases.json, where the table has to go\n"
+    expect result.exit_code == 1 and not exists("out")
   })
 }
 

@@ -1,4 +1,6 @@
+import sim
 import system { FakeDisk }
+import tasks
 import ./expansion
 import ./fixtures { make_source }
 import ./plan { Request, make_plan }
@@ -27,6 +29,20 @@ test "a file that's swapped for a link after the scan isn't copied" {
     file_details.make_symlink("../key", "app/logo")
   }) fails io.Error { reason: :changed, .. }
 
+  expect not io.exists("out")
+}
+
+test "an output that differs from its prediction is never put in place" {
+  make_source(["inner/logo = 12345", "link -> inner"])
+  found = scan("app")
+  right = make_plan(found.tree, expansion.full_sizes(found.tree), Request {})
+  expect right.size == Totals.new(13, 3, 3)
+
+  (bytes, files, folders) =
+    each((12, 3, 3), (14, 3, 3), (13, 2, 3), (13, 4, 3), (13, 3, 2), (13, 3, 4))
+  wrong = Plan { ..right, size: Totals.new(u64(bytes), u64(files), u64(folders)) }
+  sim.allow_panics(1)
+  expect tasks.isolated(() => write(found, wrong, "out")) fails tasks.StopReport { .. }
   expect not io.exists("out")
 }
 
