@@ -1,7 +1,9 @@
 // Works out how large a copy that follows every link would be, without making it.
+part proofs/expansion
+
 import graph { Graph }
 import ./totals { Totals }
-import ./tree { Entry, Node, Tree }
+import ./tree { Entry, Node, Tree, Walk }
 
 // The size of a node without anything that's in it.
 pub fn own_size(node: Node) -> Totals {
@@ -26,26 +28,70 @@ pub spec fn adds_up(node: Node, size: Totals, sizes: [Totals?]) -> Bool {
 
 spec fn size_of(entry: Entry, sizes: [Totals?]) -> Totals? { sizes.get(entry.node) else none }
 
+// Each size adds up, and the only nodes that have none are those that lead to a loop.
+pub spec fn are_full_sizes(sizes: [Totals?], tree: Tree) -> Bool {
+  all_add_up(sizes, tree)
+    and every node, size in sizes { (size is none) == tree.leads_to_loop(node) }
+}
+
+spec fn all_add_up(sizes: [Totals?], tree: Tree) -> Bool {
+  sizes.size == tree.nodes.size and every node, size in sizes {
+    if size is some(totals) { adds_up(tree.nodes[node], totals, sizes) }
+  }
+}
+
 // Returns the size of each node's full copy, or none if that copy would never end.
 pub fn full_sizes(tree: Tree) -> List<Totals?> {
-  claim result.size == tree.nodes.size
-  claim every node, size in result {
-    if size is some(totals) { adds_up(tree.nodes[node], totals, result) }
+  claim are_full_sizes(result, tree)
+
+  // A folder comes after all that's in it, apart from what leads back to the folder, so the first
+  // pass finds every size. The graph library doesn't prove that, so another pass confirms it.
+  order = innermost_first(tree)
+  prove every node in 0..tree.nodes.size {
+    any at in 0..order.size { order[at] == node }
   }
 
   var sizes: List<Totals?> = tree.nodes.map(_ => none)
+  loop {
+    invariant all_add_up(sizes, tree)
+    decreases sizes.count(size => size is none)
 
-  // A folder comes after all that's in it, apart from what leads back to the folder. So an entry
-  // that has no size yet is on a loop, or leads to one.
-  for node in as_graph(tree).postorder(List.filled_by(tree.nodes.size, node => node)) {
-    invariant sizes.size == tree.nodes.size
-    invariant every other, size in sizes {
-      if size is some(totals) { adds_up(tree.nodes[other], totals, sizes) }
+    if not add_sizes(tree, order, edit sizes) { break }
+  }
+
+  prove every node, size in sizes { (size is none) == tree.leads_to_loop(node) } by {
+    if size is none {
+      walk_to_loop(tree, sizes, Walk { nodes: [node] })
+    } else {
+      sized_has_no_loop(tree, sizes, node)
     }
+  }
+
+  sizes
+}
+
+// Gives a size to each node whose entries all have one. Returns whether there was such a node.
+fn add_sizes(tree: Tree, order: [u32], edit sizes: List<Totals?>) -> Bool {
+  proved require all_add_up(sizes, tree)
+  claim all_add_up(sizes, tree)
+  claim if result {
+    sizes.count(size => size is none) < (old sizes).count(size => size is none)
+  }
+
+  claim result or every node in order { is_settled(tree, sizes, node) }
+
+  var has_added = false
+  for at, node in order {
+    invariant all_add_up(sizes, tree)
+    invariant sizes.count(size => size is none) + Int(has_added)
+      <= (old sizes).count(size => size is none)
+    invariant has_added or every done in order[..at] { is_settled(tree, sizes, done) }
 
     if sizes[node] is not none { continue }
+    found = full_size(tree.nodes[node], sizes) else continue
     spec before = sizes
-    sizes[node] = full_size(tree.nodes[node], sizes)
+    sizes[node] = found
+    has_added = true
 
     // A new size changes none of the sums that were known.
     prove every other, size in sizes {
@@ -55,19 +101,22 @@ pub fn full_sizes(tree: Tree) -> List<Totals?> {
     }
   }
 
-  sizes
-}
-
-proof fn still_adds_up(node: Node, size: Totals, before: [Totals?], after: [Totals?]) {
-  require every index, known in before { known is none or after.get(index) == some(known) }
-  claim if adds_up(node, size, before) { adds_up(node, size, after) }
+  has_added
 }
 
 fn full_size(node: Node, sizes: [Totals?]) -> Totals? {
   claim if result is some(size) { adds_up(node, size, sizes) }
+  claim (result is none) == node.entries().any(entry => size_of(entry, sizes) is none)
 
   var size = own_size(node)
-  for entry in node.entries() { size = size.plus(try sizes[entry.node]) }
+  entries = node.entries()
+  for at, entry in entries {
+    invariant at > 0 or size == own_size(node)
+    invariant node is :file(_) or adds_up(:folder(entries[..at]), size, sizes)
+
+    size = size.plus(try sizes[entry.node])
+  }
+
   size
 }
 
@@ -86,6 +135,11 @@ pub fn loops(tree: Tree) -> List<Loop> {
   }
 
   found
+}
+
+fn innermost_first(tree: Tree) -> List<u32> {
+  // allow(slow-guard): the check is one pass over the nodes, as the search is.
+  as_graph(tree).postorder(List.filled_by(tree.nodes.size, node => node))
 }
 
 fn as_graph(tree: Tree) -> Graph {

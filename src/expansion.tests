@@ -38,6 +38,14 @@ test "sizes match a visit to every path" (shape: Shape) {
   }
 }
 
+// Otherwise the sizes would still be right, but a deep tree would take a pass for each level.
+test "one pass finds every size" (shape: Shape) {
+  tree = shape.tree()
+  var sizes: List<Totals?> = tree.nodes.map(_ => none)
+  _ = add_sizes(tree, innermost_first(tree), edit sizes)
+  expect sizes == full_sizes(tree)
+}
+
 test "the loops are the links that lead back to themselves" (shape: Shape) {
   tree = shape.tree()
   var expected = List<Loop>()

@@ -12,6 +12,28 @@ pub spec fn Tree.child(self, node: Int, name: [u8]) -> Int? {
   entries[try entries.find_where(entry => entry.name == name)].node
 }
 
+// Each node of a walk is an entry of the one before it.
+pub spec data Walk { nodes: List<Int> }
+
+pub spec fn Tree.has_walk(self, walk: Walk) -> Bool {
+  every step in 1..walk.nodes.size { @has_entry(walk.nodes[step - 1], walk.nodes[step]) }
+}
+
+pub spec fn Tree.has_entry(self, folder: Int, node: Int) -> Bool {
+  @nodes.get(folder) is some(found) and found.entries().any(entry => entry.node == node)
+}
+
+// Some walk from the node comes back to where it has already been.
+pub spec fn Tree.leads_to_loop(self, node: Int) -> Bool {
+  any walk: Walk {
+    @has_walk(walk) and walk.nodes.first() == node and walk.ends_in_loop()
+  }
+}
+
+pub spec fn Walk.ends_in_loop(self) -> Bool {
+  any step in 0..@nodes.size - 1 { @nodes[step] == @nodes[@nodes.size - 1] }
+}
+
 pub proof fn child_by_index(tree: Tree, node: Int, index: Int) {
   require 0 <= node < tree.nodes.size and 0 <= index < tree.nodes[node].entries().size
   claim tree.child(node, tree.nodes[node].entries()[index].name)
