@@ -1,6 +1,6 @@
 // The alias table that the app reads: a JSON object from each aliased path to the real one.
 import json
-import ./tree { child_path }
+import ./tree { child_path, joined }
 
 pub const file_name = "aliases.json"
 
@@ -25,11 +25,39 @@ pub fn encode(table: [Alias]) -> Text {
 
 pub fn decode(text: [u8]) -> Map<Text, Text> { json.decode<Map<Text, Text>>(text) }
 
-// Returns where the path with these names is in the output. The app has to do the same. A target is
-// always a real path, so it isn't looked up again, and even a loop takes one step for each name.
+// The lookup that README.md gives for the app. A target is always a real path, so it isn't looked
+// up again, and even a loop takes one step for each name.
+pub spec fn looked_up(table: [Alias], names: [Text]) -> [u8] {
+  name = names.last() else return []
+  redirected(table, joined(looked_up(table, names[..names.size - 1]), name))
+}
+
+pub spec fn redirected(table: [Alias], path: [u8]) -> [u8] {
+  if table.find_where(alias => alias.path == path) is some(index) {
+    table[index].target
+  } else {
+    path
+  }
+}
+
+// The map has the table's lines and no others, in any order.
+pub spec fn has_same_lines(targets: Map<Text, Text>, table: [Alias]) -> Bool {
+  (every alias in table { targets.get(alias.path) == alias.target })
+    and every path, _ in targets { table.any(alias => alias.path == path) }
+}
+
+// Returns where the path with these names is in the output.
 pub fn resolve(targets: Map<Text, Text>, names: [Text]) -> Text {
+  claim every table: List<Alias> {
+    if has_same_lines(targets, table) { result == looked_up(table, names) }
+  }
+
   var path = ""
-  for name in names {
+  for depth, name in names {
+    invariant every table: List<Alias> {
+      if has_same_lines(targets, table) { path == looked_up(table, names[..depth]) }
+    }
+
     path = child_path(path, name)
     if targets.get(path) is some(target) { path = target }
   }

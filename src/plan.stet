@@ -2,12 +2,12 @@
 part proofs/plan
 
 import big { Nat }
-import ./aliases { Alias }
+import ./aliases { Alias, looked_up, redirected }
 import ./choice { Candidate }
 import ./expansion
 import ./layout { Layout, Place, has_kept, lay_out }
 import ./totals { Totals }
-import ./tree { Tree, joined, joined_all, parent_of_joined, top }
+import ./tree { Tree, joined, joined_all, last_name, last_step, parent_of_joined, parent_path, top }
 
 // Something to write. If it's whole, a full copy of everything in it is written too.
 pub data Item { path: Text, node: Size, is_whole: Bool }
@@ -17,34 +17,39 @@ pub data Plan { items: List<Item>, table: List<Alias>, size: Totals }
 
 spec fn item_at(items: [Item], path: [u8]) -> Item? { items.first_where(item => item.path == path) }
 
-spec fn redirected(table: [Alias], path: [u8]) -> [u8] {
-  if table.find_where(alias => alias.path == path) is some(index) {
-    table[index].target
-  } else {
-    path
-  }
+// The node that's written at this path, which opens without the table.
+pub spec fn Plan.node_at(self, tree: Tree, path: [u8]) -> Int? {
+  if item_at(@items, path) is some(item) { item.node } else { @copied_at(tree, path) }
 }
 
-// The node that the app finds in the output, when it looks `names` up from the real `path`.
-pub spec fn Plan.finds(self, tree: Tree, path: [u8], names: [Text]) -> Int? {
-  item = try item_at(@items, path)
-  if names.size == 0 { return item.node }
-  if item.is_whole {
-    return if meets_alias(@table, path, names) { none } else { tree.reaches(item.node, names) }
+// The same, if the path is a whole item or is inside one.
+spec fn Plan.copied_at(self, tree: Tree, path: [u8]) -> Int? {
+  decreases path.size
+
+  if item_at(@items, path) is some(item) {
+    return if item.is_whole { item.node } else { none }
   }
 
-  @finds(tree, redirected(@table, joined(path, names[0])), names[1..])
-}
-
-spec fn meets_alias(table: [Alias], path: [u8], names: [Text]) -> Bool {
-  if names.size == 0 { return false }
-  next = joined(path, names[0])
-  table.any(alias => alias.path == next) or meets_alias(table, next, names[1..])
+  if path.size == 0 { return none }
+  tree.child(try @copied_at(tree, parent_path(path)), last_name(path))
 }
 
 pub spec fn Plan.loses_no_path(self, tree: Tree) -> Bool {
   every names: List<Text> {
-    if tree.reaches(top, names) is some(node) { @finds(tree, "", names) == node }
+    if tree.reaches(top, names) is some(node) { @node_at(tree, looked_up(@table, names)) == node }
+  }
+}
+
+// So `find` reaches the right file or folder too, once it has read the plan's table.
+pub proof fn resolve_loses_no_path(
+  plan: Plan,
+  tree: Tree,
+  targets: Map<Text, Text>,
+  names: List<Text>,
+) {
+  require plan.loses_no_path(tree) and aliases.has_same_lines(targets, plan.table)
+  claim if tree.reaches(top, names) is some(node) {
+    plan.node_at(tree, aliases.resolve(targets, names)) == node
   }
 }
 
@@ -135,9 +140,11 @@ fn assemble(tree: Tree, sizes: [Totals?], layout: Layout, is_aliased: [Bool]) ->
 
   plan = Plan { items, table, size }
   prove every names: List<Text> {
-    if tree.reaches(top, names) is some(node) { plan.finds(tree, "", names) == node }
+    if tree.reaches(top, names) is some(node) {
+      plan.node_at(tree, looked_up(plan.table, names)) == node
+    }
   } by {
-    finds_same(plan, tree, layout, is_aliased, 0, names)
+    finds_same(plan, tree, layout, is_aliased, names)
   }
 
   plan

@@ -16,11 +16,14 @@ spec fn is_item_for(item: Item, place: Place) -> Bool {
 }
 
 spec fn has_items(items: [Item], layout: Layout, is_aliased: [Bool]) -> Bool {
-  every place in layout.places {
-    if is_written(place, is_aliased) {
-      item_at(items, place.path) is some(item) and is_item_for(item, place)
+  (every item in items {
+    any place in layout.places { is_item_for(item, place) }
+  })
+    and every place in layout.places {
+      if is_written(place, is_aliased) {
+        item_at(items, place.path) is some(item) and is_item_for(item, place)
+      }
     }
-  }
 }
 
 spec fn is_alias_for(alias: Alias, layout: Layout, id: Int) -> Bool {
@@ -42,56 +45,89 @@ spec fn has_aliases(table: [Alias], layout: Layout, is_aliased: [Bool]) -> Bool 
     }
 }
 
-// A lookup only ever stands at a home, or in a repeat that isn't aliased. Every entry of such a
-// place is written, or else is aliased to a home.
-proof fn finds_same(
-  plan: Plan,
-  tree: Tree,
-  layout: Layout,
-  is_aliased: [Bool],
-  id: Int,
-  names: [Text],
-) {
-  require is_finished(layout, tree, is_aliased) and 0 <= id < layout.places.size
-  require has_items(plan.items, layout, is_aliased) and has_aliases(plan.table, layout, is_aliased)
-  require layout.homes[layout.places[id].node] == id or not is_aliased[layout.places[id].branch]
-  claim if tree.reaches(layout.places[id].node, names) is some(node) {
-    plan.finds(tree, layout.places[id].path, names) == node
+spec fn is_plan_for(plan: Plan, tree: Tree, layout: Layout, is_aliased: [Bool]) -> Bool {
+  is_finished(layout, tree, is_aliased)
+    and has_items(plan.items, layout, is_aliased)
+    and has_aliases(plan.table, layout, is_aliased)
+}
+
+// The path is in a full copy, so nothing below it has a place.
+spec fn is_in_copy(plan: Plan, tree: Tree, layout: Layout, path: [u8], node: Int) -> Bool {
+  plan.copied_at(tree, path) == node and not has_kept(layout.places, path)
+}
+
+// A lookup only ever stands at a home, or in a repeat that isn't aliased.
+spec fn is_stop(layout: Layout, is_aliased: [Bool], id: Int, path: [u8], node: Int) -> Bool {
+  layout.places.get(id) is some(place)
+    and place.path == path
+    and place.node == node
+    and (layout.homes.get(node) == some(some(id)) or is_aliased.get(place.branch) is some(false))
+}
+
+proof fn finds_same(plan: Plan, tree: Tree, layout: Layout, is_aliased: [Bool], names: [Text]) {
+  require is_plan_for(plan, tree, layout, is_aliased)
+  claim if tree.reaches(top, names) is some(node) {
+    path = looked_up(plan.table, names)
+    plan.node_at(tree, path) == node
+      and (is_in_copy(plan, tree, layout, path, node)
+        or any id in 0..layout.places.size { is_stop(layout, is_aliased, id, path, node) })
   }
 
   decreases names.size
 
-  place = layout.places[id]
-  if names.size == 0 { return }
-  first = place.first_child else {
-    copy_has_no_alias(plan, tree, layout, is_aliased, place.path, place.node, names)
+  name = names.last() else {
+    prove is_stop(layout, is_aliased, 0, [], top)
     return
   }
 
-  index = tree.nodes[place.node].entries().find_where(entry => entry.name == names[0]) else return
+  before = names[..names.size - 1]
+  finds_same(plan, tree, layout, is_aliased, before)
+  last_step(tree, top, [], names)
+  folder = tree.reaches(top, before) else return
+  node = tree.child(folder, name) else return
+  path = looked_up(plan.table, before)
+  if is_in_copy(plan, tree, layout, path, folder) {
+    step_in_copy(plan, tree, layout, is_aliased, path, folder, name)
+    return
+  }
+
+  id = range_list(0, layout.places.size)
+      .first_where(id => is_stop(layout, is_aliased, id, path, folder))
+    else return
+  first = layout.places[id].first_child else {
+    prove is_in_copy(plan, tree, layout, path, folder)
+    return
+  }
+
+  index = tree.nodes[folder].entries().find_where(entry => entry.name == name) else return
   child = first + index
-  home = layout.homes[layout.places[child].node] else return
+  home = layout.homes[node] else return
   next = if is_aliased[child] { home } else { child }
-  finds_same(plan, tree, layout, is_aliased, next, names[1..])
+  prove layout.places[child].path == joined(path, name) and layout.places[child].node == node
+  prove redirected(plan.table, joined(path, name)) == layout.places[next].path
+  prove is_stop(layout, is_aliased, next, looked_up(plan.table, names), node)
 }
 
-// Nothing below a place that isn't kept has a place, so it has no alias.
-proof fn copy_has_no_alias(
+// An entry of a full copy has no place, so it has neither an item nor an alias of its own.
+proof fn step_in_copy(
   plan: Plan,
   tree: Tree,
   layout: Layout,
   is_aliased: [Bool],
   path: [u8],
-  node: Int,
-  names: [Text],
+  folder: Int,
+  name: [u8],
 ) {
-  require is_finished(layout, tree, is_aliased) and has_aliases(plan.table, layout, is_aliased)
-  require not has_kept(layout.places, path)
-  claim if tree.reaches(node, names) is not none { not meets_alias(plan.table, path, names) }
-  decreases names.size
+  require is_plan_for(plan, tree, layout, is_aliased)
+    and is_in_copy(plan, tree, layout, path, folder)
+  claim if tree.child(folder, name) is some(node) {
+    redirected(plan.table, joined(path, name)) == joined(path, name)
+      and plan.node_at(tree, joined(path, name)) == node
+      and is_in_copy(plan, tree, layout, joined(path, name), node)
+  }
 
-  if names.size == 0 { return }
-  child = tree.child(node, names[0]) else return
-  parent_of_joined(path, names[0])
-  copy_has_no_alias(plan, tree, layout, is_aliased, joined(path, names[0]), child, names[1..])
+  if tree.child(folder, name) is none { return }
+  parent_of_joined(path, name)
+  prove every place in layout.places { place.path != joined(path, name) }
+  prove item_at(plan.items, joined(path, name)) is none
 }

@@ -53,15 +53,39 @@ pub spec fn joined_all(folder: [u8], names: [Text]) -> [u8] {
 }
 
 pub spec fn parent_path(path: [u8]) -> [u8] {
+  claim path.size == 0 or result.size < path.size
+
   if path.size == 0 { return [] }
   rest = path[..path.size - 1]
   if path[path.size - 1] == '/' { rest } else { parent_path(rest) }
 }
 
+pub spec fn last_name(path: [u8]) -> [u8] {
+  if path.size == 0 or path[path.size - 1] == '/' { return [] }
+  last_name(path[..path.size - 1]) + [path[path.size - 1]]
+}
+
 pub proof fn parent_of_joined(folder: [u8], name: [u8]) {
   require not name.has('/')
-  claim parent_path(joined(folder, name)) == folder
+  claim parent_path(joined(folder, name)) == folder and last_name(joined(folder, name)) == name
   decreases name.size
 
   if name.size > 0 { parent_of_joined(folder, name[..name.size - 1]) }
+}
+
+// A path's last name can be taken apart from the others.
+pub proof fn last_step(tree: Tree, node: Int, folder: [u8], names: [Text]) {
+  require names.size > 0
+  claim joined_all(folder, names)
+    == joined(joined_all(folder, names[..names.size - 1]), names[names.size - 1])
+  claim tree.reaches(node, names) == match tree.reaches(node, names[..names.size - 1]) {
+    some(parent) => tree.child(parent, names[names.size - 1])
+    none => none
+  }
+
+  decreases names.size
+
+  if names.size > 1 {
+    last_step(tree, tree.child(node, names[0]) else 0, joined(folder, names[0]), names[1..])
+  }
 }
