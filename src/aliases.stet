@@ -9,10 +9,22 @@ pub data Alias { path: Text, target: Text }
 // A table's size is this plus its entries' sizes, so each alias can be priced by itself.
 pub const empty_table_bytes = 3
 
-pub fn Alias.bytes(self) -> Int { json.quote(@path).size + json.quote(@target).size + 4 }
+pub spec fn line_bytes(path: [u8], target: [u8]) -> Int {
+  json.quoted(path).size + json.quoted(target).size + 4
+}
+
+pub spec fn table_bytes(table: [Alias]) -> Int {
+  empty_table_bytes + table.sum(alias => line_bytes(alias.path, alias.target))
+}
+
+pub fn Alias.bytes(self) -> Int {
+  claim result == line_bytes(@path, @target)
+
+  json.quote(@path).size + json.quote(@target).size + 4
+}
 
 pub fn encode(table: [Alias]) -> Text {
-  claim result.size == empty_table_bytes + table.sum(alias => alias.bytes())
+  claim result.size == table_bytes(table)
 
   var text = "\{"
   for index, alias in table {

@@ -138,9 +138,12 @@ fn Layout.keep(edit self, tree: Tree, id: Size) -> Size {
 
   // The new paths differ from all the others, because no other place has this one as its parent.
   prove every i in 0..entries.size {
-    parent_path(children[i].path) == place.path and children[i].path != ""
+    parent_path(children[i].path) == place.path
+      and children[i].path != ""
+      and tree.node_at(children[i].path) == children[i].node
   } by {
     parent_of_joined(place.path, entries[i].name)
+    child_by_index(tree, place.node, i)
   }
 
   @places[id].first_child = first

@@ -2,7 +2,7 @@
 part proofs/plan
 
 import big { Nat }
-import ./aliases { Alias, looked_up, redirected }
+import ./aliases { Alias, looked_up, redirected, table_bytes }
 import ./choice { Candidate }
 import ./expansion
 import ./layout { Layout, Place, has_kept, lay_out }
@@ -58,6 +58,50 @@ pub spec fn Plan.has_real(self, tree: Tree, names: [Text]) -> Bool {
   item_at(@items, joined_all("", names)) is some(item) and tree.reaches(top, names) == item.node
 }
 
+// The predicted size is that of the table's file and all the items.
+pub spec fn Plan.adds_up(self, tree: Tree, sizes: [Totals?]) -> Bool {
+  @items.all(item => not item.is_whole or sizes.get(item.node) is some(some(_)))
+    and @size.bytes.value()
+      == table_bytes(@table) + @items.sum(item => item.counts(tree, sizes).bytes)
+    and @size.files.value() == 1 + @items.sum(item => item.counts(tree, sizes).files)
+    and @size.folders.value() == @items.sum(item => item.counts(tree, sizes).folders)
+}
+
+spec data Counts { bytes: Int = 0, files: Int = 0, folders: Int = 0 }
+
+spec fn Item.counts(self, tree: Tree, sizes: [Totals?]) -> Counts {
+  if @is_whole {
+    size = (sizes.get(@node) else none) else return Counts {}
+    return Counts {
+      bytes: size.bytes.value(),
+      files: size.files.value(),
+      folders: size.folders.value(),
+    }
+  }
+
+  if tree.nodes.get(@node) is some(:file(bytes)) {
+    Counts { bytes, files: 1 }
+  } else {
+    Counts { folders: 1 }
+  }
+}
+
+// Nothing is counted twice, since no item has the path of another or of the table, or is inside a
+// whole one. Each comes after its folder, and is what the source has at that path.
+pub spec fn Plan.writes_each_path_once(self, tree: Tree) -> Bool {
+  @items.all_distinct(item => item.path)
+    and @table.all_distinct(alias => alias.path)
+    and every index, item in @items {
+      tree.node_at(item.path) == item.node
+        and item.path != aliases.file_name
+        and (item.path == "" or has_folder(@items[..index], parent_path(item.path)))
+    }
+}
+
+spec fn has_folder(items: [Item], path: [u8]) -> Bool {
+  any item in items { item.path == path and not item.is_whole }
+}
+
 // `limit` is in bytes. A startup path is given by its names, and may be a folder.
 pub data Request { limit: Nat? = none, startup: List<List<Text>> = [] }
 
@@ -71,12 +115,18 @@ pub type Refusal =
 pub fn make_plan(tree: Tree, sizes: [Totals?], request: Request) -> Plan {
   claim if succeeds { result.loses_no_path(tree) }
   claim if succeeds {
+    result.adds_up(tree, sizes) and result.writes_each_path_once(tree)
+  }
+
+  claim if succeeds {
     every names in request.startup { result.has_real(tree, names) }
   }
 
   claim if succeeds and request.limit is some(limit) { result.size.bytes.value() <= limit.value() }
 
   if tree.follow([aliases.file_name]) is not none { fail Refusal.table_name_taken }
+  prove tree.node_at(aliases.file_name) is none by { parent_of_joined([], aliases.file_name) }
+
   for names in request.startup {
     node = tree.follow(names) else fail Refusal.startup_missing(names.join("/"))
     if sizes[node] is none { fail Refusal.startup_endless(names.join("/")) }
@@ -132,11 +182,17 @@ fn assemble(tree: Tree, sizes: [Totals?], layout: Layout, is_aliased: [Bool]) ->
   proved require is_finished(layout, tree, is_aliased)
   claim result.loses_no_path(tree)
   claim has_items(result.items, layout, is_aliased)
+  claim result.adds_up(tree, sizes)
+  claim if tree.node_at(aliases.file_name) is none { result.writes_each_path_once(tree) }
 
   items = items_for(tree, layout, is_aliased)
   table = table_for(tree, layout, is_aliased)
   var size = Totals.new(u64(aliases.encode(table).size), files: 1)
-  for item in items { size = size.plus(item.size(tree, sizes)) }
+  for index, item in items {
+    invariant Plan { items: items[..index], table, size }.adds_up(tree, sizes)
+
+    size = size.plus(item.size(tree, sizes))
+  }
 
   plan = Plan { items, table, size }
   prove every names: List<Text> {
@@ -153,11 +209,20 @@ fn assemble(tree: Tree, sizes: [Totals?], layout: Layout, is_aliased: [Bool]) ->
 fn items_for(tree: Tree, layout: Layout, is_aliased: [Bool]) -> List<Item> {
   proved require is_finished(layout, tree, is_aliased)
   claim has_items(result, layout, is_aliased)
+  claim result.all_distinct(item => item.path)
+  claim every index, item in result {
+    item.path == "" or has_folder(result[..index], parent_path(item.path))
+  }
 
   var items = List<Item>()
   for id, place in layout.places {
     invariant every item in items {
       any done in 0..id { is_item_for(item, layout.places[done]) }
+    }
+
+    invariant items.all_distinct(item => item.path)
+    invariant every index, item in items {
+      item.path == "" or has_folder(items[..index], parent_path(item.path))
     }
 
     invariant every done in 0..id {
@@ -177,9 +242,15 @@ fn items_for(tree: Tree, layout: Layout, is_aliased: [Bool]) -> List<Item> {
 fn table_for(tree: Tree, layout: Layout, is_aliased: [Bool]) -> List<Alias> {
   proved require is_finished(layout, tree, is_aliased)
   claim has_aliases(result, layout, is_aliased)
+  claim result.all_distinct(alias => alias.path)
 
   var table = List<Alias>()
   for id in 0..layout.places.size {
+    invariant table.all_distinct(alias => alias.path)
+    invariant every alias in table {
+      any done in 0..id { is_aliased[done] and is_alias_for(alias, layout, done) }
+    }
+
     if is_aliased[id] { table.push(alias_for(layout, id)) }
   }
 
@@ -188,6 +259,11 @@ fn table_for(tree: Tree, layout: Layout, is_aliased: [Bool]) -> List<Alias> {
 }
 
 fn Item.size(self, tree: Tree, sizes: [Totals?]) -> Totals {
+  claim result.bytes.value() == @counts(tree, sizes).bytes
+  claim result.files.value() == @counts(tree, sizes).files
+  claim result.folders.value() == @counts(tree, sizes).folders
+  claim not @is_whole or sizes.get(@node) is some(some(_))
+
   if not @is_whole { return expansion.own_size(tree.nodes[@node]) }
   sizes[@node] else panic("a copy that never ends is always aliased")
 }

@@ -21,8 +21,15 @@ pub fn Node.entries(self) -> [Entry] {
 // Returns the position of the entry with this name.
 pub fn Node.find(self, name: Str) -> Size? {
   claim if result is some(index) { index < @entries().size and @entries()[index].name == name }
+  claim if is_in_order(@entries()) { result == @entries().find_where(entry => entry.name == name) }
 
   entries = @entries()
+  prove if is_in_order(entries) {
+    every j in 0..entries.size {
+      every i in 0..j { entries[i].name < entries[j].name }
+    }
+  }
+
   index = entries.partition_point(entry => entry.name < name)
   if index < entries.size and entries[index].name == name { index } else { none }
 }
@@ -38,8 +45,12 @@ fn is_in_order(entries: [Entry]) -> Bool {
 
 // Returns the node that these names lead to.
 pub fn Tree.follow(self, names: [Text]) -> Size? {
+  claim result == @reaches(top, names)
+
   var node: Size = top
-  for name in names {
+  for depth, name in names {
+    invariant node < @nodes.size and @reaches(node, names[depth..]) == @reaches(top, names)
+
     node = @nodes[node].entries()[try @nodes[node].find(name)].node
   }
 

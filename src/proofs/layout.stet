@@ -40,7 +40,8 @@ pub spec fn Layout.mirrors(self, tree: Tree) -> Bool {
       }
     })
     and has_unique_paths(@places)
-    and (every id in 1..@places.size { has_kept(@places, parent_path(@places[id].path)) })
+    and (every id in 1..@places.size { has_kept(@places[..id], parent_path(@places[id].path)) })
+    and (every place in @places { tree.node_at(place.path) == place.node })
 }
 
 // The path has a place that's marked for startup, and stands for the same node as in the source.

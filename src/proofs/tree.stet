@@ -12,6 +12,14 @@ pub spec fn Tree.child(self, node: Int, name: [u8]) -> Int? {
   entries[try entries.find_where(entry => entry.name == name)].node
 }
 
+// The same as `reaches` from the top, for names that are joined into a path.
+pub spec fn Tree.node_at(self, path: [u8]) -> Int? {
+  decreases path.size
+
+  if path.size == 0 { return top }
+  @child(try @node_at(parent_path(path)), last_name(path))
+}
+
 // Each node of a walk is an entry of the one before it.
 pub spec data Walk { nodes: List<Int> }
 
