@@ -5,7 +5,7 @@ import big { Nat }
 import ./aliases { Alias, looked_up, redirected, table_bytes }
 import ./choice { Candidate }
 import ./expansion
-import ./layout { Layout, Place, has_kept, lay_out }
+import ./layout { Layout, Place, has_kept, is_marked, lay_out }
 import ./totals { Totals }
 import ./tree { Tree, joined, joined_all, last_name, last_step, parent_of_joined, parent_path, top }
 
@@ -53,9 +53,14 @@ pub proof fn resolve_loses_no_path(
   }
 }
 
-// The path is written under its own name, as what it is in the source.
+// The path and every path below it are written under their own names, as what they are in the
+// source.
 pub spec fn Plan.has_real(self, tree: Tree, names: [Text]) -> Bool {
-  item_at(@items, joined_all("", names)) is some(item) and tree.reaches(top, names) == item.node
+  tree.reaches(top, names) is not none and every below: List<Text> {
+    if tree.reaches(top, names + below) is some(node) {
+      @node_at(tree, joined_all("", names + below)) == node
+    }
+  }
 }
 
 // The predicted size is that of the table's file and all the items.
@@ -181,7 +186,10 @@ fn alias_for(layout: Layout, id: Size) -> Alias {
 fn assemble(tree: Tree, sizes: [Totals?], layout: Layout, is_aliased: [Bool]) -> Plan {
   proved require is_finished(layout, tree, is_aliased)
   claim result.loses_no_path(tree)
-  claim has_items(result.items, layout, is_aliased)
+  claim every names: List<Text> {
+    if is_marked(layout.places, tree, names) { result.has_real(tree, names) }
+  }
+
   claim result.adds_up(tree, sizes)
   claim if tree.node_at(aliases.file_name) is none { result.writes_each_path_once(tree) }
 
@@ -201,6 +209,12 @@ fn assemble(tree: Tree, sizes: [Totals?], layout: Layout, is_aliased: [Bool]) ->
     }
   } by {
     finds_same(plan, tree, layout, is_aliased, names)
+  }
+
+  prove every names: List<Text> {
+    if is_marked(layout.places, tree, names) { plan.has_real(tree, names) }
+  } by {
+    all_below_is_real(plan, tree, layout, is_aliased, names)
   }
 
   plan

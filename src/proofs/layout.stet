@@ -11,6 +11,7 @@ pub spec fn Layout.has_children(self, tree: Tree, id: Int) -> Bool {
     @places.get(first + index) is some(child)
       and child.node == entry.node
       and child.path == joined(place.path, entry.name)
+      and (child.is_startup or not place.is_startup)
       and child.branch == if home == id { first + index } else { place.branch }
   }
 }
@@ -50,6 +51,38 @@ pub spec fn is_marked(places: [Place], tree: Tree, names: [Text]) -> Bool {
     place.is_startup
       and place.path == joined_all("", names)
       and tree.reaches(top, names) == place.node
+  }
+}
+
+// A place is always real only if it's a home, or if one of these startup paths needs it.
+pub spec fn Layout.keeps_no_more(self, tree: Tree, startup: [List<Text>]) -> Bool {
+  marks_no_more(@places, startup) and every id, place in @places {
+    if place.is_kept() {
+      @homes.get(place.node) == some(some(id))
+        or place.is_startup
+        or leads_to_any(tree, place.path, startup)
+    }
+  }
+}
+
+spec fn marks_no_more(places: [Place], startup: [List<Text>]) -> Bool {
+  every place in places {
+    if place.is_startup { is_within_any(place.path, startup) }
+  }
+}
+
+spec fn is_within_any(path: [u8], startup: [List<Text>]) -> Bool {
+  any names in startup { is_within(path, joined_all("", names)) }
+}
+
+spec fn leads_to_any(tree: Tree, path: [u8], startup: [List<Text>]) -> Bool {
+  any names in startup { tree.is_on_way(path, names) }
+}
+
+// What holds until the startup paths are all marked.
+spec fn keeps_only_ways(places: [Place], tree: Tree, startup: [List<Text>]) -> Bool {
+  every place in places {
+    if place.is_kept() { leads_to_any(tree, place.path, startup) }
   }
 }
 

@@ -1,4 +1,4 @@
-// Why a plan loses no path, whichever places are aliased.
+// Why a plan loses no path and keeps the startup paths real, whichever places are aliased.
 part of plan
 
 spec fn is_finished(layout: Layout, tree: Tree, is_aliased: [Bool]) -> Bool {
@@ -130,4 +130,68 @@ proof fn step_in_copy(
   parent_of_joined(path, name)
   prove every place in layout.places { place.path != joined(path, name) }
   prove item_at(plan.items, joined(path, name)) is none
+}
+
+proof fn all_below_is_real(
+  plan: Plan,
+  tree: Tree,
+  layout: Layout,
+  is_aliased: [Bool],
+  names: [Text],
+) {
+  require is_plan_for(plan, tree, layout, is_aliased) and is_marked(layout.places, tree, names)
+  claim plan.has_real(tree, names)
+
+  prove every below: List<Text> {
+    if tree.reaches(top, names + below) is some(node) {
+      plan.node_at(tree, joined_all("", names + below)) == node
+    }
+  } by {
+    stays_real(plan, tree, layout, is_aliased, names + below, names.size)
+  }
+}
+
+// Below a marked place, each path is marked too, until it enters a full copy.
+proof fn stays_real(
+  plan: Plan,
+  tree: Tree,
+  layout: Layout,
+  is_aliased: [Bool],
+  names: [Text],
+  depth: Int,
+) {
+  require is_plan_for(plan, tree, layout, is_aliased)
+  require 0 <= depth <= names.size and is_marked(layout.places, tree, names[..depth])
+  claim if tree.reaches(top, names) is some(node) {
+    path = joined_all("", names)
+    plan.node_at(tree, path) == node
+      and (is_marked(layout.places, tree, names) or is_in_copy(plan, tree, layout, path, node))
+  }
+
+  decreases names.size
+
+  if names.size == depth { return }
+  (before, name) = (names[..names.size - 1], names[names.size - 1])
+  stays_real(plan, tree, layout, is_aliased, before, depth)
+  last_step(tree, top, "", names)
+  folder = tree.reaches(top, before) else return
+  path = joined_all("", before)
+  if is_in_copy(plan, tree, layout, path, folder) {
+    step_in_copy(plan, tree, layout, is_aliased, path, folder, name)
+    return
+  }
+
+  id = layout.places.find_where(
+    place => place.is_startup and place.path == path and place.node == folder
+  ) else return
+  first = layout.places[id].first_child else {
+    prove is_in_copy(plan, tree, layout, path, folder)
+    return
+  }
+
+  index = tree.nodes[folder].entries().find_where(entry => entry.name == name) else return
+  child = layout.places[first + index]
+  prove child.is_startup
+    and child.path == joined_all("", names)
+    and tree.reaches(top, names) == child.node
 }

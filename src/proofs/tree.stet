@@ -97,3 +97,47 @@ pub proof fn last_step(tree: Tree, node: Int, folder: [u8], names: [Text]) {
     last_step(tree, tree.child(node, names[0]) else 0, joined(folder, names[0]), names[1..])
   }
 }
+
+// The path is the folder's, or is below it.
+pub spec fn is_within(path: [u8], folder: [u8]) -> Bool {
+  decreases path.size
+
+  path == folder or (path.size > 0 and is_within(parent_path(path), folder))
+}
+
+// The path is that of a folder above the one with these names.
+pub spec fn Tree.is_on_way(self, path: [u8], names: [Text]) -> Bool {
+  any depth in 0..names.size {
+    path == joined_all("", names[..depth]) and @reaches(top, names[..depth]) is not none
+  }
+}
+
+// No name in a tree is empty or has a slash, so a path can be split in only one way.
+pub proof fn same_path_same_names(tree: Tree, a: [Text], b: [Text]) {
+  require tree.reaches(top, a) is not none and tree.reaches(top, b) is not none
+  require joined_all("", a) == joined_all("", b)
+  claim a == b
+  decreases a.size
+
+  if a.size > 0 { last_step(tree, top, "", a) }
+  if b.size > 0 { last_step(tree, top, "", b) }
+  if a.size == 0 or b.size == 0 { return }
+  parent_of_joined(joined_all("", a[..a.size - 1]), a[a.size - 1])
+  parent_of_joined(joined_all("", b[..b.size - 1]), b[b.size - 1])
+  same_path_same_names(tree, a[..a.size - 1], b[..b.size - 1])
+}
+
+// A folder sorts before all that's in it.
+pub proof fn way_sorts_first(tree: Tree, folder: List<Text>, names: List<Text>) {
+  require tree.reaches(top, folder) is not none
+  claim if tree.is_on_way(joined_all("", folder), names) { folder < names }
+
+  prove every depth in 0..names.size {
+    if joined_all("", folder) == joined_all("", names[..depth])
+        and tree.reaches(top, names[..depth]) is not none {
+      folder < names
+    }
+  } by {
+    same_path_same_names(tree, folder, names[..depth])
+  }
+}
