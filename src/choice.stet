@@ -9,12 +9,13 @@ pub spec fn total_saving(candidates: [Candidate]) -> Int {
   candidates.sum(each => each.saving.value())
 }
 
-spec fn saving_at(candidates: [Candidate], places: Set<Size>) -> Int {
-  candidates.sum(each => if places.has(each.place) { each.saving.value() } else { 0 })
+// `picks` says of each place whether it's aliased.
+pub spec fn saving_at(candidates: [Candidate], picks: [Bool]) -> Int {
+  candidates.sum(each => if picks.get(each.place) is some(true) { each.saving.value() } else { 0 })
 }
 
-spec fn count_at(candidates: [Candidate], places: Set<Size>) -> Int {
-  candidates.count(each => places.has(each.place))
+pub spec fn count_at(candidates: [Candidate], picks: [Bool]) -> Int {
+  candidates.count(each => picks.get(each.place) is some(true))
 }
 
 // Returns the fewest candidates that together save `excess` bytes, or all if they don't.
@@ -23,10 +24,8 @@ pub fn costliest(candidates: [Candidate], excess: Nat) -> List<Candidate> {
   claim total_saving(result) >= excess.value() or is_permutation(result, candidates)
 
   // No other set of places saves enough with fewer aliases.
-  claim every places: Set<Size> {
-    if saving_at(candidates, places) >= excess.value() {
-      count_at(candidates, places) >= result.size
-    }
+  claim every picks: List<Bool> {
+    if saving_at(candidates, picks) >= excess.value() { count_at(candidates, picks) >= result.size }
   }
 
   var ranked = copy candidates
@@ -41,15 +40,15 @@ pub fn costliest(candidates: [Candidate], excess: Nat) -> List<Candidate> {
     count += 1
   }
 
-  prove every places: Set<Size> {
-    saving_at(candidates, places) == saving_at(ranked, places)
-      and count_at(candidates, places) == count_at(ranked, places)
+  prove every picks: List<Bool> {
+    saving_at(candidates, picks) == saving_at(ranked, picks)
+      and count_at(candidates, picks) == count_at(ranked, picks)
   }
 
-  prove every places: Set<Size> {
-    if count_at(ranked, places) < count { saving_at(ranked, places) < excess.value() }
+  prove every picks: List<Bool> {
+    if count_at(ranked, picks) < count { saving_at(ranked, picks) < excess.value() }
   } by {
-    first_save_most(ranked, places, max(count - 1, 0))
+    first_save_most(ranked, picks, max(count - 1, 0))
   }
 
   ranked.truncate(count)
@@ -57,21 +56,21 @@ pub fn costliest(candidates: [Candidate], excess: Nat) -> List<Candidate> {
 }
 
 // No `count` candidates save more than the first `count` do.
-proof fn first_save_most(ranked: [Candidate], places: Set<Size>, count: Int) {
+proof fn first_save_most(ranked: [Candidate], picks: [Bool], count: Int) {
   require 0 <= count <= ranked.size
   require every j in 0..ranked.size {
     every i in 0..j { ranked[i].saving.value() >= ranked[j].saving.value() }
   }
 
-  claim if count_at(ranked, places) <= count {
-    saving_at(ranked, places) <= total_saving(ranked[..count])
+  claim if count_at(ranked, picks) <= count {
+    saving_at(ranked, picks) <= total_saving(ranked[..count])
   }
 
   decreases ranked.size
 
   if ranked.size > 0 {
     rest = ranked[..ranked.size - 1]
-    if count < ranked.size { first_save_most(rest, places, count) }
-    if count > 0 { first_save_most(rest, places, count - 1) }
+    if count < ranked.size { first_save_most(rest, picks, count) }
+    if count > 0 { first_save_most(rest, picks, count - 1) }
   }
 }

@@ -1,9 +1,9 @@
 // Decides which repeats are copied and which are aliased, and predicts the output's size.
-part proofs/plan
+part proofs/plan, proofs/savings
 
 import big { Nat }
-import ./aliases { Alias, looked_up, redirected, table_bytes }
-import ./choice { Candidate }
+import ./aliases { Alias, looked_up, line_bytes, redirected, table_bytes }
+import ./choice { Candidate, count_at, saving_at, total_saving }
 import ./expansion
 import ./layout { Layout, Place, has_kept, is_marked, lay_out }
 import ./totals { Totals }
@@ -116,8 +116,45 @@ pub type Refusal =
   | startup_endless(path: Text)
   | over_limit(smallest: Nat)
 
-// `sizes` are the tree's full sizes.
+// Nothing but its limit can make such a request be refused.
+pub spec fn Request.is_valid(self, tree: Tree) -> Bool {
+  tree.reaches(top, [aliases.file_name]) is none and every names in @startup {
+    tree.reaches(top, names) is some(node) and not tree.leads_to_loop(node)
+  }
+}
+
+pub spec fn Request.allows(self, bytes: Int) -> Bool {
+  @limit is not some(limit) or bytes <= limit.value()
+}
+
+// `is_aliased` has a choice for each place, and no copy that it leaves would go on forever.
+pub spec fn is_choice(is_aliased: [Bool], tree: Tree, layout: Layout) -> Bool {
+  is_aliased.size == layout.places.size and every place in layout.places {
+    if not place.is_always_real() and tree.leads_to_loop(place.node) {
+      is_aliased.get(place.branch) is some(true)
+    }
+  }
+}
+
+// The bytes of the output that a choice gives.
+pub spec fn bytes_with(is_aliased: [Bool], tree: Tree, sizes: [Totals?], layout: Layout) -> Int {
+  aliases.empty_table_bytes
+    + lines_bytes(layout, is_aliased, is_aliased.size)
+    + written_bytes(layout.places, is_aliased, tree, sizes)
+}
+
+// Some choice gives an output of these bytes, and none gives fewer.
+pub spec fn is_smallest(bytes: Int, tree: Tree, sizes: [Totals?], layout: Layout) -> Bool {
+  (any choice: List<Bool> {
+    is_choice(choice, tree, layout) and bytes_with(choice, tree, sizes, layout) == bytes
+  })
+    and every other: List<Bool> {
+      if is_choice(other, tree, layout) { bytes_with(other, tree, sizes, layout) >= bytes }
+    }
+}
+
 pub fn make_plan(tree: Tree, sizes: [Totals?], request: Request) -> Plan {
+  proved require expansion.are_full_sizes(sizes, tree)
   claim if succeeds { result.loses_no_path(tree) }
   claim if succeeds {
     result.adds_up(tree, sizes) and result.writes_each_path_once(tree)
@@ -128,6 +165,22 @@ pub fn make_plan(tree: Tree, sizes: [Totals?], request: Request) -> Plan {
   }
 
   claim if succeeds and request.limit is some(limit) { result.size.bytes.value() <= limit.value() }
+  claim request.is_valid(tree) == (succeeds or fails Refusal.over_limit(_))
+
+  // If any choice of aliases meets the limit, the plan does, with no more aliases than that one.
+  claim if request.is_valid(tree) {
+    layout = lay_out(tree, request.startup)
+    every other: List<Bool> {
+      if is_choice(other, tree, layout) and request.allows(bytes_with(other, tree, sizes, layout)) {
+        succeeds and result.table.size <= other.count(is_aliased => is_aliased)
+      }
+    }
+  }
+
+  claim if fails Refusal.over_limit(smallest) {
+    not request.allows(smallest.value())
+      and is_smallest(smallest.value(), tree, sizes, lay_out(tree, request.startup))
+  }
 
   if tree.follow([aliases.file_name]) is not none { fail Refusal.table_name_taken }
   prove tree.node_at(aliases.file_name) is none by { parent_of_joined([], aliases.file_name) }
@@ -139,24 +192,42 @@ pub fn make_plan(tree: Tree, sizes: [Totals?], request: Request) -> Plan {
 
   layout = lay_out(tree, request.startup)
   costs = copy_costs(layout, sizes)
-  var is_aliased = costs.map(cost => cost is none)
-  largest = assemble(tree, sizes, layout, is_aliased)
+  is_endless = costs.map(cost => cost is none)
+  proof endless_is_least(tree, sizes, layout, costs, is_endless)
+  largest = assemble(tree, sizes, layout, is_endless)
   allowed = request.limit else return largest
   excess = largest.size.bytes.checked_sub(allowed) else return largest
 
-  for chosen in choice.costliest(candidates(layout, costs), excess) {
-    is_aliased[chosen.place] = true
-  }
-
+  found = candidates(layout, costs)
+  chosen = choice.costliest(found, excess)
+  is_aliased = with_chosen(is_endless, chosen)
+  proof chosen_are_best(tree, sizes, layout, costs, is_endless, found, chosen, is_aliased)
   plan = assemble(tree, sizes, layout, is_aliased)
   if plan.size.bytes.compare(allowed) > 0 { fail Refusal.over_limit(plan.size.bytes) }
   plan
 }
 
+fn with_chosen(before: [Bool], chosen: [Candidate]) -> List<Bool> {
+  claim adds_chosen(result, before, chosen)
+
+  var is_aliased = copy before
+  for count, candidate in chosen {
+    invariant adds_chosen(is_aliased, before, chosen[..count])
+
+    is_aliased[candidate.place] = true
+  }
+
+  is_aliased
+}
+
 // For each place, the bytes that an alias there would leave out, or none if they never end.
 fn copy_costs(layout: Layout, sizes: [Totals?]) -> List<Nat?> {
+  claim are_costs(result, layout.places, sizes) and result.size == layout.places.size
+
   var costs = List.filled(layout.places.size, some(Nat.zero()))
-  for place in layout.places {
+  for id, place in layout.places {
+    invariant are_costs(costs, layout.places[..id], sizes) and costs.size == layout.places.size
+
     if place.is_always_real() { continue }
     costs[place.branch] = add_size(costs[place.branch], sizes[place.node])
   }
@@ -168,8 +239,12 @@ fn add_size(cost: Nat?, size: Totals?) -> Nat? { (try cost).add((try size).bytes
 
 // The repeats that may be copied, but would be smaller as aliases.
 fn candidates(layout: Layout, costs: [Nat?]) -> List<Candidate> {
+  claim are_candidates(result, layout, costs, costs.size)
+
   var found = List<Candidate>()
   for place, cost in costs {
+    invariant are_candidates(found, layout, costs, place)
+
     copied = cost else continue
     saving = copied.checked_sub(Nat.from_u64(u64(alias_for(layout, place).bytes()))) else continue
     if not saving.is_zero() { found.push(Candidate { place, saving }) }
@@ -179,6 +254,9 @@ fn candidates(layout: Layout, costs: [Nat?]) -> List<Candidate> {
 }
 
 fn alias_for(layout: Layout, id: Size) -> Alias {
+  claim is_alias_for(result, layout, id)
+  claim line_bytes(result.path, result.target) == line_at(layout, id)
+
   Alias { path: layout.places[id].path, target: layout.places[layout.home(id)].path }
 }
 
@@ -191,6 +269,8 @@ fn assemble(tree: Tree, sizes: [Totals?], layout: Layout, is_aliased: [Bool]) ->
   }
 
   claim result.adds_up(tree, sizes)
+  claim result.size.bytes.value() == bytes_with(is_aliased, tree, sizes, layout)
+  claim result.table.size == is_aliased.count(flag => flag)
   claim if tree.node_at(aliases.file_name) is none { result.writes_each_path_once(tree) }
 
   items = items_for(tree, layout, is_aliased)
@@ -224,6 +304,11 @@ fn items_for(tree: Tree, layout: Layout, is_aliased: [Bool]) -> List<Item> {
   proved require is_finished(layout, tree, is_aliased)
   claim has_items(result, layout, is_aliased)
   claim result.all_distinct(item => item.path)
+  claim every sizes: List<Totals?> {
+    result.sum(item => item.counts(tree, sizes).bytes)
+      == written_bytes(layout.places, is_aliased, tree, sizes)
+  }
+
   claim every index, item in result {
     item.path == "" or has_folder(result[..index], parent_path(item.path))
   }
@@ -235,6 +320,11 @@ fn items_for(tree: Tree, layout: Layout, is_aliased: [Bool]) -> List<Item> {
     }
 
     invariant items.all_distinct(item => item.path)
+    invariant every sizes: List<Totals?> {
+      items.sum(item => item.counts(tree, sizes).bytes)
+        == written_bytes(layout.places[..id], is_aliased, tree, sizes)
+    }
+
     invariant every index, item in items {
       item.path == "" or has_folder(items[..index], parent_path(item.path))
     }
@@ -257,10 +347,15 @@ fn table_for(tree: Tree, layout: Layout, is_aliased: [Bool]) -> List<Alias> {
   proved require is_finished(layout, tree, is_aliased)
   claim has_aliases(result, layout, is_aliased)
   claim result.all_distinct(alias => alias.path)
+  claim result.size == is_aliased.count(flag => flag)
+  claim table_bytes(result)
+    == aliases.empty_table_bytes + lines_bytes(layout, is_aliased, is_aliased.size)
 
   var table = List<Alias>()
   for id in 0..layout.places.size {
     invariant table.all_distinct(alias => alias.path)
+    invariant table.size == is_aliased[..id].count(flag => flag)
+    invariant table_bytes(table) == aliases.empty_table_bytes + lines_bytes(layout, is_aliased, id)
     invariant every alias in table {
       any done in 0..id { is_aliased[done] and is_alias_for(alias, layout, done) }
     }
