@@ -3,7 +3,7 @@ part proofs/expansion
 
 import graph { Graph }
 import ./totals { Totals }
-import ./tree { Entry, Node, Tree, Walk }
+import ./tree { Entry, Node, Tree, Walk, is_within, parent_path }
 
 // The size of a node without anything that's in it.
 pub fn own_size(node: Node) -> Totals {
@@ -43,6 +43,7 @@ spec fn all_add_up(sizes: [Totals?], tree: Tree) -> Bool {
 // Returns the size of each node's full copy, or none if that copy would never end.
 pub fn full_sizes(tree: Tree) -> List<Totals?> {
   claim are_full_sizes(result, tree)
+  claim terminates
 
   // A folder comes after all that's in it, apart from what leads back to the folder, so the first
   // pass finds every size. The graph library doesn't prove that, so another pass confirms it.

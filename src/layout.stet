@@ -81,6 +81,8 @@ fn in_order(paths: [List<Text>]) -> List<List<Text>> {
 }
 
 pub fn Layout.home(self, id: Size) -> Size {
+  proved require @places.get(id) is some(place) and @homes.get(place.node) is some(some(_))
+
   @homes[@places[id].node] else panic("lay_out gives every place's node a home")
 }
 
@@ -133,6 +135,8 @@ fn Layout.keep_startup(edit self, tree: Tree, startup: Startup) {
 
   var id: Size = 0, is_seen = tree.nodes.map(_ => false)
   while id < @places.size {
+    decreases (is_seen.count(flag => not flag), @places.size - id)
+
     node = @places[id].node
     if @places[id].is_startup and not is_seen[node] {
       is_seen[node] = true
@@ -154,6 +158,8 @@ fn Layout.find_homes(edit self, tree: Tree, startup: Startup, is_suitable: pure 
 
   var id: Size = 0
   while id < @places.size {
+    decreases (@homes.count(home => home is none), @places.size - id)
+
     if @homes[@places[id].node] is none and is_suitable(@places[id]) {
       _ = @keep(tree, id, startup)
     }
@@ -167,19 +173,14 @@ fn Layout.keep(edit self, tree: Tree, id: Size, startup: Startup) -> Size {
   proved require @mirrors(tree) and id < @places.size and marks_no_more(@places, startup)
   claim marks_no_more(@places, startup)
   claim every new in old @places.size..@places.size { not @places[new].is_kept() }
-  claim if old @homes[@places[id].node] is none and not old @places[id].is_kept() {
-    @homes[@places[id].node] == id
-  }
-
   claim @mirrors(tree)
   claim @places.size >= old @places.size
   claim every other, place in old @places {
     @places[other] == if other == id { Place { ..place, first_child: result } } else { place }
   }
 
-  claim every node, home in old @homes {
-    if home is not none { @homes[node] == home }
-  }
+  claim @homes
+    == (old @homes).with_item_at(@places[id].node, (old @homes)[@places[id].node] else id)
 
   place = @places[id]
   if place.first_child is some(first) { return first }

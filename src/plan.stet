@@ -7,7 +7,9 @@ import ./choice { Candidate, count_at, saving_at, total_saving }
 import ./expansion
 import ./layout { Layout, Place, has_kept, is_marked, lay_out }
 import ./totals { Totals }
-import ./tree { Tree, joined, joined_all, last_name, last_step, parent_of_joined, parent_path, top }
+import ./tree {
+  Tree, is_within, joined, joined_all, last_name, last_step, parent_of_joined, parent_path, top,
+}
 
 // Something to write. If it's whole, a full copy of everything in it is written too.
 pub data Item { path: Text, node: Size, is_whole: Bool }
@@ -155,6 +157,8 @@ pub spec fn is_smallest(bytes: Int, tree: Tree, sizes: [Totals?], layout: Layout
 
 pub fn make_plan(tree: Tree, sizes: [Totals?], request: Request) -> Plan {
   proved require expansion.are_full_sizes(sizes, tree)
+  claim terminates
+  claim never panics
   claim if succeeds { result.loses_no_path(tree) }
   claim if succeeds {
     result.adds_up(tree, sizes) and result.writes_each_path_once(tree)
@@ -191,6 +195,7 @@ pub fn make_plan(tree: Tree, sizes: [Totals?], request: Request) -> Plan {
   }
 
   layout = lay_out(tree, request.startup)
+  proof startup_has_sizes(tree, sizes, layout, request.startup)
   costs = copy_costs(layout, sizes)
   is_endless = costs.map(cost => cost is none)
   proof endless_is_least(tree, sizes, layout, costs, is_endless)
@@ -200,6 +205,7 @@ pub fn make_plan(tree: Tree, sizes: [Totals?], request: Request) -> Plan {
 
   found = candidates(layout, costs)
   chosen = choice.costliest(found, excess)
+  prove every each in chosen { found.has(each) }
   is_aliased = with_chosen(is_endless, chosen)
   proof chosen_are_best(tree, sizes, layout, costs, is_endless, found, chosen, is_aliased)
   plan = assemble(tree, sizes, layout, is_aliased)
@@ -208,6 +214,7 @@ pub fn make_plan(tree: Tree, sizes: [Totals?], request: Request) -> Plan {
 }
 
 fn with_chosen(before: [Bool], chosen: [Candidate]) -> List<Bool> {
+  proved require chosen.all(candidate => candidate.place < before.size)
   claim adds_chosen(result, before, chosen)
 
   var is_aliased = copy before
@@ -222,6 +229,9 @@ fn with_chosen(before: [Bool], chosen: [Candidate]) -> List<Bool> {
 
 // For each place, the bytes that an alias there would leave out, or none if they never end.
 fn copy_costs(layout: Layout, sizes: [Totals?]) -> List<Nat?> {
+  proved require layout.places.all(
+    place => place.node < sizes.size and place.branch < layout.places.size
+  )
   claim are_costs(result, layout.places, sizes) and result.size == layout.places.size
 
   var costs = List.filled(layout.places.size, some(Nat.zero()))
@@ -239,6 +249,7 @@ fn add_size(cost: Nat?, size: Totals?) -> Nat? { (try cost).add((try size).bytes
 
 // The repeats that may be copied, but would be smaller as aliases.
 fn candidates(layout: Layout, costs: [Nat?]) -> List<Candidate> {
+  proved require has_homes(layout) and costs.size == layout.places.size
   claim are_candidates(result, layout, costs, costs.size)
 
   var found = List<Candidate>()
@@ -254,6 +265,7 @@ fn candidates(layout: Layout, costs: [Nat?]) -> List<Candidate> {
 }
 
 fn alias_for(layout: Layout, id: Size) -> Alias {
+  proved require has_homes(layout) and id < layout.places.size
   claim is_alias_for(result, layout, id)
   claim line_bytes(result.path, result.target) == line_at(layout, id)
 
@@ -262,7 +274,8 @@ fn alias_for(layout: Layout, id: Size) -> Alias {
 
 // Any choice of aliases gives a correct plan, so the choice can change with no new proof.
 fn assemble(tree: Tree, sizes: [Totals?], layout: Layout, is_aliased: [Bool]) -> Plan {
-  proved require is_finished(layout, tree, is_aliased)
+  proved require is_finished(layout, tree, is_aliased) and is_choice(is_aliased, tree, layout)
+  proved require expansion.are_full_sizes(sizes, tree) and marks_have_sizes(layout, sizes)
   claim result.loses_no_path(tree)
   claim every names: List<Text> {
     if is_marked(layout.places, tree, names) { result.has_real(tree, names) }
@@ -316,7 +329,9 @@ fn items_for(tree: Tree, layout: Layout, is_aliased: [Bool]) -> List<Item> {
   var items = List<Item>()
   for id, place in layout.places {
     invariant every item in items {
-      any done in 0..id { is_item_for(item, layout.places[done]) }
+      any done in 0..id {
+        is_item_for(item, layout.places[done]) and is_written(layout.places[done], is_aliased)
+      }
     }
 
     invariant items.all_distinct(item => item.path)
@@ -368,10 +383,10 @@ fn table_for(tree: Tree, layout: Layout, is_aliased: [Bool]) -> List<Alias> {
 }
 
 fn Item.size(self, tree: Tree, sizes: [Totals?]) -> Totals {
+  proved require not @is_whole or sizes.get(@node) is some(some(_))
   claim result.bytes.value() == @counts(tree, sizes).bytes
   claim result.files.value() == @counts(tree, sizes).files
   claim result.folders.value() == @counts(tree, sizes).folders
-  claim not @is_whole or sizes.get(@node) is some(some(_))
 
   if not @is_whole { return expansion.own_size(tree.nodes[@node]) }
   sizes[@node] else panic("a copy that never ends is always aliased")

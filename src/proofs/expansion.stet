@@ -76,3 +76,17 @@ proof fn entry_is_smaller(tree: Tree, sizes: [Totals?], folder: Int, node: Int) 
   at = entries.find_where(entry => entry.node == node) else return
   sum_without(entries, at, entry => size_of(entry, sizes)?.folders.value() else 0)
 }
+
+// Everything in a folder that has a size has one too.
+pub proof fn sized_within(tree: Tree, sizes: [Totals?], path: [u8], folder: [u8]) {
+  require are_full_sizes(sizes, tree) and is_within(path, folder)
+  require tree.node_at(folder) is some(outer) and sizes.get(outer) is some(some(_))
+  claim if tree.node_at(path) is some(node) { sizes.get(node) is some(some(_)) }
+  decreases path.size
+
+  if path == folder { return }
+  sized_within(tree, sizes, parent_path(path), folder)
+  if (tree.node_at(parent_path(path)), tree.node_at(path)) is (some(parent), some(node)) {
+    entry_is_smaller(tree, sizes, parent, node)
+  }
+}

@@ -2,9 +2,13 @@
 part of plan
 
 spec fn is_finished(layout: Layout, tree: Tree, is_aliased: [Bool]) -> Bool {
-  layout.mirrors(tree)
-    and is_aliased.size == layout.places.size
-    and every place in layout.places { layout.homes[place.node] is not none }
+  layout.mirrors(tree) and is_aliased.size == layout.places.size and has_homes(layout)
+}
+
+spec fn has_homes(layout: Layout) -> Bool {
+  every place in layout.places {
+    layout.homes.get(place.node) is some(some(home)) and home < layout.places.size
+  }
 }
 
 spec fn is_written(place: Place, is_aliased: [Bool]) -> Bool {
@@ -17,7 +21,7 @@ spec fn is_item_for(item: Item, place: Place) -> Bool {
 
 spec fn has_items(items: [Item], layout: Layout, is_aliased: [Bool]) -> Bool {
   (every item in items {
-    any place in layout.places { is_item_for(item, place) }
+    any place in layout.places { is_item_for(item, place) and is_written(place, is_aliased) }
   })
     and every place in layout.places {
       if is_written(place, is_aliased) {
@@ -194,4 +198,31 @@ proof fn stays_real(
   prove child.is_startup
     and child.path == joined_all("", names)
     and tree.reaches(top, names) == child.node
+}
+
+spec fn marks_have_sizes(layout: Layout, sizes: [Totals?]) -> Bool {
+  every place in layout.places {
+    if place.is_startup { sizes.get(place.node) is some(some(_)) }
+  }
+}
+
+// A marked place is within a startup path, which was refused if it had no size.
+proof fn startup_has_sizes(tree: Tree, sizes: [Totals?], layout: Layout, startup: [List<Text>]) {
+  require expansion.are_full_sizes(sizes, tree)
+  require layout.mirrors(tree) and layout.keeps_no_more(tree, startup)
+  require every names in startup {
+    is_marked(layout.places, tree, names)
+      and tree.reaches(top, names) is some(node)
+      and sizes.get(node) is some(some(_))
+  }
+
+  claim marks_have_sizes(layout, sizes)
+
+  prove every place in layout.places {
+    if place.is_startup { sizes.get(place.node) is some(some(_)) }
+  } by {
+    if startup.first_where(names => is_within(place.path, joined_all("", names))) is some(names) {
+      expansion.sized_within(tree, sizes, place.path, joined_all("", names))
+    }
+  }
 }
