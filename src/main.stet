@@ -1,6 +1,7 @@
 import big { Nat }
 import cli
 import error
+import file_trees
 import io
 import json
 import settings
@@ -13,6 +14,18 @@ import ./plan { Plan }
 import ./report
 import ./source { Source }
 import ./tree { InvalidPath, parse_path, top }
+
+// All that a run does to the disk is to save one new tree of plain files and folders.
+claim never uses files except [
+  files.read,
+  file_trees.save_tree_with,
+  file_trees.TreeWriter.add_file,
+  file_trees.TreeWriter.add_folder,
+]
+
+claim before file_trees.save_tree_with(_, options, _) {
+  options.durable and not options.replace_target and not options.allow_empty_target
+}
 
 // Copies a tree that's full of links as plain files and folders.
 type Command =
@@ -100,6 +113,8 @@ fn find(out: Path, path: Str) {
 }
 
 fn run(command: Command) {
+  claim if command is not :write(_, _, _) { file_trees.save_tree_with never called }
+
   match command {
     :plan(folder, options) => _ = predict(folder.path(), options)
     :write(folder, out, options) => write(folder.path(), out, options)
