@@ -65,11 +65,7 @@ pub fn resolve(targets: Map<Text, Text>, names: [Text]) -> Text {
   }
 
   var path = ""
-  for depth, name in names {
-    invariant every table: List<Alias> {
-      if has_same_lines(targets, table) { path == looked_up(table, names[..depth]) }
-    }
-
+  for name in names {
     path = child_path(path, name)
     if targets.get(path) is some(target) { path = target }
   }

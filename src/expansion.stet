@@ -48,13 +48,9 @@ pub fn full_sizes(tree: Tree) -> List<Totals?> {
   // A folder comes after all that's in it, apart from what leads back to the folder, so the first
   // pass finds every size. The graph library doesn't prove that, so another pass confirms it.
   order = innermost_first(tree)
-  prove every node in 0..tree.nodes.size {
-    any at in 0..order.size { order[at] == node }
-  }
 
   var sizes: List<Totals?> = tree.nodes.map(_ => none)
   loop {
-    invariant all_add_up(sizes, tree)
     decreases sizes.count(size => size is none)
 
     if not add_sizes(tree, order, edit sizes) { break }
@@ -82,11 +78,9 @@ fn add_sizes(tree: Tree, order: [u32], edit sizes: List<Totals?>) -> Bool {
   claim result or every node in order { is_settled(tree, sizes, node) }
 
   var has_added = false
-  for at, node in order {
-    invariant all_add_up(sizes, tree)
+  for node in order {
     invariant sizes.count(size => size is none) + Int(has_added)
       <= (old sizes).count(size => size is none)
-    invariant has_added or every done in order[..at] { is_settled(tree, sizes, done) }
 
     if sizes[node] is not none { continue }
     found = full_size(tree.nodes[node], sizes) else continue

@@ -46,8 +46,6 @@ pub fn lay_out(tree: Tree, startup: [List<Text>]) -> Layout {
   // In this order, a folder is marked before its entries get places, so they inherit the mark.
   sorted = in_order(startup)
   for count, names in sorted {
-    invariant layout.mirrors(tree)
-    invariant every done in sorted[..count] { is_marked(layout.places, tree, done) }
     invariant marks_no_more(layout.places, startup)
     invariant keeps_only_ways(layout.places, tree, sorted[..count])
 
@@ -205,9 +203,9 @@ fn Layout.keep(edit self, tree: Tree, id: Size, startup: Startup) -> Size {
       and tree.node_at(children[i].path) == children[i].node
   } by {
     parent_of_joined(place.path, entries[i].name)
-    child_by_index(tree, place.node, i)
   }
 
+  // A place only gets children by being kept, and this one wasn't until now.
   prove every other in @places { other.path == "" or parent_path(other.path) != place.path }
   prove has_unique_paths(children)
 

@@ -187,7 +187,7 @@ pub fn make_plan(tree: Tree, sizes: [Totals?], request: Request) -> Plan {
   }
 
   if tree.follow([aliases.file_name]) is not none { fail Refusal.table_name_taken }
-  prove tree.node_at(aliases.file_name) is none by { parent_of_joined([], aliases.file_name) }
+  prove tree.node_at(aliases.file_name) is none
 
   for names in request.startup {
     node = tree.follow(names) else fail Refusal.startup_missing(names.join("/"))
@@ -205,7 +205,6 @@ pub fn make_plan(tree: Tree, sizes: [Totals?], request: Request) -> Plan {
 
   found = candidates(layout, costs)
   chosen = choice.costliest(found, excess)
-  prove every each in chosen { found.has(each) }
   is_aliased = with_chosen(is_endless, chosen)
   proof chosen_are_best(tree, sizes, layout, costs, is_endless, found, chosen, is_aliased)
   plan = assemble(tree, sizes, layout, is_aliased)
@@ -218,11 +217,7 @@ fn with_chosen(before: [Bool], chosen: [Candidate]) -> List<Bool> {
   claim adds_chosen(result, before, chosen)
 
   var is_aliased = copy before
-  for count, candidate in chosen {
-    invariant adds_chosen(is_aliased, before, chosen[..count])
-
-    is_aliased[candidate.place] = true
-  }
+  for candidate in chosen { is_aliased[candidate.place] = true }
 
   is_aliased
 }
@@ -235,9 +230,7 @@ fn copy_costs(layout: Layout, sizes: [Totals?]) -> List<Nat?> {
   claim are_costs(result, layout.places, sizes) and result.size == layout.places.size
 
   var costs = List.filled(layout.places.size, some(Nat.zero()))
-  for id, place in layout.places {
-    invariant are_costs(costs, layout.places[..id], sizes) and costs.size == layout.places.size
-
+  for place in layout.places {
     if place.is_always_real() { continue }
     costs[place.branch] = add_size(costs[place.branch], sizes[place.node])
   }
@@ -334,14 +327,9 @@ fn items_for(tree: Tree, layout: Layout, is_aliased: [Bool]) -> List<Item> {
       }
     }
 
-    invariant items.all_distinct(item => item.path)
     invariant every sizes: List<Totals?> {
       items.sum(item => item.counts(tree, sizes).bytes)
         == written_bytes(layout.places[..id], is_aliased, tree, sizes)
-    }
-
-    invariant every index, item in items {
-      item.path == "" or has_folder(items[..index], parent_path(item.path))
     }
 
     invariant every done in 0..id {

@@ -24,16 +24,10 @@ proof fn walk_to_loop(tree: Tree, sizes: [Totals?], walk: Walk) {
 
   pigeonhole_in_range(walk.nodes, node => node, 0, sizes.size)
   last = walk.nodes[walk.nodes.size - 1]
-  prove is_settled(tree, sizes, last)
   next = tree.nodes[last].entries().first_where(entry => size_of(entry, sizes) is none) else return
   longer = Walk { nodes: walk.nodes + [Int(next.node)] }
-  prove tree.has_entry(last, next.node)
   prove tree.has_walk(longer)
-  if walk.nodes.has(next.node) {
-    prove longer.ends_in_loop() and longer.nodes.first() == walk.nodes[0]
-  } else {
-    walk_to_loop(tree, sizes, longer)
-  }
+  if not walk.nodes.has(next.node) { walk_to_loop(tree, sizes, longer) }
 }
 
 proof fn sized_has_no_loop(tree: Tree, sizes: [Totals?], node: Int) {

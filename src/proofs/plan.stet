@@ -132,8 +132,6 @@ proof fn step_in_copy(
 
   if tree.child(folder, name) is none { return }
   parent_of_joined(path, name)
-  prove every place in layout.places { place.path != joined(path, name) }
-  prove item_at(plan.items, joined(path, name)) is none
 }
 
 proof fn all_below_is_real(

@@ -123,8 +123,6 @@ proof fn endless_is_least(
 
   claim every other: List<Bool> {
     if includes(other, is_endless) { is_endless.count(flag => flag) <= other.count(flag => flag) }
-  } by {
-    compare_places(layout, costs, is_endless, other, other.size)
   }
 }
 
@@ -147,12 +145,6 @@ proof fn one_more(
     lines_bytes(layout, after, count)
       == lines_bytes(layout, before, count) + if id < count { line_at(layout, id) } else { 0 }
   }
-
-  prove every count in 0..=layout.places.size {
-    written_bytes(layout.places[..count], after, tree, sizes)
-      == written_bytes(layout.places[..count], before, tree, sizes)
-        - bytes_under(layout.places[..count], sizes, id)
-  }
 }
 
 // The other choice, made for the first `count` places only, saves no more than its gains there.
@@ -171,10 +163,7 @@ proof fn saves_at_most(
     >= bytes_with(is_endless, tree, sizes, layout) - gain_at(layout, costs, other, count)
   decreases count
 
-  if count == 0 {
-    prove other[..count] + is_endless[count..] == is_endless
-    return
-  }
+  if count == 0 { return }
 
   id = count - 1
   saves_at_most(tree, sizes, layout, costs, is_endless, other, id)
@@ -183,7 +172,6 @@ proof fn saves_at_most(
     prove other[..count] + is_endless[count..] == before
   } else {
     one_more(tree, sizes, layout, costs, before, id)
-    prove other[..count] + is_endless[count..] == before.with_item_at(id, true)
   }
 }
 
@@ -234,7 +222,6 @@ proof fn saves_exactly(
   before = is_aliased.with_item_at(last.place, false)
   saves_exactly(tree, sizes, layout, costs, is_endless, chosen[..chosen.size - 1], before)
   one_more(tree, sizes, layout, costs, before, last.place)
-  prove before.with_item_at(last.place, true) == is_aliased
 }
 
 // Restates the sizes and the counts of all choices in the terms that `costliest` uses.
