@@ -27,7 +27,8 @@
   aliased, and a startup folder that has a loop in it is refused.
 - An alias points to a startup path of its file or folder if there is one, and otherwise to where
   the source stores it. So a real folder of the source can become an alias.
-- "Fewest aliases" and "smallest output" take those targets as given. Others might have shorter paths.
+- "Fewest aliases" and "smallest output" take those targets as given, and alias a repeat as a whole.
+  Other targets, or an alias for just a part of a repeat, might have shorter paths.
 - The limit is only on bytes, so a repeat that's no larger than its line in the table is always
   copied, however many empty files or folders it has.
 - The counts of the output include its top folder and the table's file.

@@ -52,21 +52,36 @@ An aliased folder may also exist, with just the startup files in it, as ta/pictu
 
 ## What's proved
 
-These are about the plan, for any graph of files and folders:
+These are about the plan, for any graph of files and folders. They start once the source has been
+read into that graph, and stop before anything is printed or copied.
 
 - Every path of the source leads to the same file or folder in the plan, by the lookup above. That
-  includes paths that go around loops.
-- Each path in the startup list is planned under its own name, as the same file or folder.
-- A size that's given for a full expansion is the exact sum of its bytes, files and folders.
-- Given what each repeat would save, no smaller number of them saves enough than those it chooses.
-- Making the plan changes no file.
+  includes paths that go around loops. `find` does the same lookup, once it has read the table.
+- Each startup path, and everything in a startup folder, is planned under its own name, as the same
+  file or folder.
+- A full expansion "never ends" exactly when it leads to a loop. Otherwise its size is the exact sum
+  of its bytes, files and folders.
+- The predicted bytes, files and folders are exactly those of the planned copies and the table's
+  file. No path is planned twice, and nothing is planned that the source doesn't have at that path.
+- The predicted bytes are within the limit. If any choice of repeats to alias would meet the limit,
+  the plan meets it, and no such choice has fewer aliases. If none would, the refusal gives the
+  smallest size that any choice has.
+- Those choices take the aliases' targets as given, and alias only whole repeats. All that can't be
+  left out is one path for each file and folder, the startup paths and the folders above them.
+- A plan is refused for nothing else but a startup path that's missing or leads to a loop, or a
+  source that has its own aliases.json.
+- Working out the sizes and the plan always ends, and making the plan from the sizes never panics.
+  It can still run out of memory.
 
-**Checked on every run:** the predicted size is within the limit. The bytes, files and folders that
-were written equal the prediction, and each copied file is still the one that was measured, by its
-inode, size and time. Otherwise there's no output.
+Of the whole program: `plan` and `find` change no file. `write` changes the disk only through the
+library's call that saves a tree of plain files and folders, and never lets it replace anything.
 
-**Only tested:** reading the links from the disk, finding the loops, what each repeat saves, that a
-limit is only refused when it has to be, that everything in a startup folder is real, the table's
-JSON, `find`, and the copying itself. The tests compare random trees with what the real kernel gives
-for their paths. They also simulate a kill, a power cut and a failing disk during a write, after
-which the output has to be whole or missing.
+**Checked on every write:** the bytes, files and folders that were written equal the prediction, and
+each copied file is still the one that was measured, by its inode, size and time. Otherwise there's
+no output.
+
+**Only tested:** reading the options, the startup list and the links on the disk, which links are
+named as loops, which path an alias points to, that the table's JSON reads back, the rest of `find`,
+what's printed, and the copying itself, with its modes and its cleanup after a signal. The tests
+compare random trees with what the real kernel gives for their paths. They also simulate a kill, a
+power cut and a failing disk during a write, after which the output has to be whole or missing.

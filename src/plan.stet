@@ -138,7 +138,7 @@ pub spec fn is_choice(is_aliased: [Bool], tree: Tree, layout: Layout) -> Bool {
   }
 }
 
-// The bytes of the output that a choice gives.
+// The bytes of the output that a choice gives, as `assemble` claims.
 pub spec fn bytes_with(is_aliased: [Bool], tree: Tree, sizes: [Totals?], layout: Layout) -> Int {
   aliases.empty_table_bytes
     + lines_bytes(layout, is_aliased, is_aliased.size)
@@ -265,7 +265,7 @@ fn alias_for(layout: Layout, id: Size) -> Alias {
   Alias { path: layout.places[id].path, target: layout.places[layout.home(id)].path }
 }
 
-// Any choice of aliases gives a correct plan, so the choice can change with no new proof.
+// Any choice of aliases gives a correct plan. It's for `make_plan` to prove that its own is best.
 fn assemble(tree: Tree, sizes: [Totals?], layout: Layout, is_aliased: [Bool]) -> Plan {
   proved require is_finished(layout, tree, is_aliased) and is_choice(is_aliased, tree, layout)
   proved require expansion.are_full_sizes(sizes, tree) and marks_have_sizes(layout, sizes)
