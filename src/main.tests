@@ -217,6 +217,18 @@ test "startup files are real, and one alias covers the rest of their folder" wit
   })
 }
 
+test "aliases point to the language that needs the most of a folder at startup" with scenarios {
+  pictures = ["a", "b", "c", "logo"].map(name => "shared/{name} = {name.repeat(100)}")
+  with_source(pictures.map(line => line[..]) + ["bn -> shared", "en -> shared"], () => {
+    write_file("list", each("bn/logo\nen", "bn/logo\nen/a\nen/b\nen/c\nen/logo"))
+    expect decisions("--startup list --limit 1131") == [
+      "alias: bn -> en",
+      "alias: shared -> en",
+      "output: 6 files, 3 folders, 1131 bytes, 2 aliased",
+    ]
+  })
+}
+
 test "a startup path that can't be made real is refused" with scenarios {
   with_source(shop, () => {
     for (path, exit_code, message) in [
