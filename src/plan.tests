@@ -1,5 +1,5 @@
 import ./fixtures { Shape, doubling_chain }
-import ./tree { Entry }
+import ./tree { Entry, Node }
 
 fn plan_for(tree: Tree, limit: u64? = none, startup: [List<Text>] = []) -> Plan {
   request = Request { limit: limit.map(bytes => Nat.from_u64(bytes)), startup }
@@ -120,6 +120,82 @@ test "the rules hold at every limit, and each tighter one takes one more alias" 
       expect stored.count(n => n == node) == max(1, needed.values().count(n => n == node))
     }
   }
+}
+
+const picture_bytes: u64 = 10_000
+const copies: List<Str> = ["bn", "en", "hi", "pictures"]
+
+// The top has each of `copies` as a name for node 1. Each number adds a name below that, to an
+// earlier node. What's left with nothing in it is a file, which is larger than any table.
+fn shared_folder(parents: [u8]) -> Tree {
+  names = copies.map(name => Entry { name, node: 1, is_link: name != "pictures" })
+  var children: List<List<Entry>> = [names, []]
+  for parent in parents.first_items(7) {
+    node = children.size
+    children[1 + Int(parent) % (node - 1)].push(Entry { name: "n{node}", node })
+    children.push([])
+  }
+
+  Tree {
+    nodes: children.map(entries => if entries.is_empty() {
+      Node.file(picture_bytes)
+    } else {
+      :folder(entries)
+    }),
+  }
+}
+
+fn is_all_needed(tree: Tree, needed: Map<Text, Size>, path: Str, node: Size) -> Bool {
+  :folder(entries) = tree.nodes[node] else return needed.has(path)
+  entries.all(entry => is_all_needed(tree, needed, "{path}/{entry.name}", entry.node))
+}
+
+// The fewest aliases that store a node no more often than startup needs, by trying each copy as
+// the target. `below` is its path within a copy, and lookups reach it in the copies `reached`.
+fn fewest_aliases(
+  tree: Tree,
+  needed: Map<Text, Size>,
+  reached: [Str],
+  below: Str,
+  node: Size,
+) -> Int {
+  lacking = reached.filter(name => not is_all_needed(tree, needed, "{name}{below}", node))
+  targets = copies.filter(name => {
+    tree.nodes[node] is :folder(_) or needed.has("{name}{below}") or not needed.values().has(node)
+  })
+
+  counts = targets.map(target => {
+    var count = lacking.count(name => name != target)
+    for entry in tree.nodes[node].entries() {
+      count += fewest_aliases(tree, needed, [target], "{below}/{entry.name}", entry.node)
+    }
+
+    count
+  })
+
+  counts.min() else panic("some copy can be the target")
+}
+
+test "no other targets give a shared folder a shorter table, whatever startup needs of it" (
+  parents: List<u8>,
+  picks: List<u8>,
+) {
+  tree = shared_folder(parents)
+  paths = short_paths(tree)[1..].map(((names, _)) => names)
+  startup = picks.first_items(12).map(pick => paths[paths.size - 1 - Int(pick) % paths.size])
+  needed = needed_at_startup(tree, startup)
+
+  // This leaves room for the table, but not for one more file.
+  var limit = picture_bytes - 1
+  for node, contents in tree.nodes {
+    if contents is :file(bytes) {
+      limit += bytes * u64(max(1, needed.values().count(n => n == node)))
+    }
+  }
+
+  plan = plan_for(tree, limit, startup)
+  check_plan(tree, plan)
+  expect plan.table.size == fewest_aliases(tree, needed, copies, "", 1)
 }
 
 test "a startup folder's files aren't stored again in the folder's home" {
