@@ -25,8 +25,9 @@
   or a folder that can't be read fails the run.
 - Every link that's on a loop is reported. A repeat that's on a loop, or leads to one, is always
   aliased, and a startup folder that has a loop in it is refused.
-- An alias points to a startup path of its file or folder if there is one, and otherwise to where
-  the source stores it. So a real folder of the source can become an alias.
+- An alias points to a path that startup makes real if there is one, and otherwise to where the
+  source stores its file or folder. So a real folder of the source can become an alias. If startup
+  makes a folder real in several places, the target is the one that needs the fewest aliases inside.
 - "Fewest aliases" and "smallest output" take those targets as given, and alias a repeat as a whole.
   Other targets, or an alias for just a part of a repeat, might have shorter paths.
 - The limit is only on bytes, so a repeat that's no larger than its line in the table is always

@@ -6,6 +6,7 @@
 // those, and one line of the table covers the rest, however much that is.
 part proofs/layout
 
+import ./totals { Totals }
 import ./tree {
   Tree, child_by_index, child_path, joined, joined_all, parent_of_joined, parent_path, top,
   is_within, last_step, way_sorts_first,
@@ -15,6 +16,7 @@ import ./tree {
 pub data Place {
   path: Text,
   node: Size,
+  parent: Size = 0,
   is_link: Bool = false,
   // Whether it's needed at startup, along with all that's in it.
   is_startup: Bool = false,
@@ -34,7 +36,8 @@ type Startup = ProofOnly<[List<Text>]>
 // A place comes after its parent. `homes` has each node's place.
 pub type Layout { pub readonly places: List<Place>, pub readonly homes: List<Size?> }
 
-pub fn lay_out(tree: Tree, startup: [List<Text>]) -> Layout {
+pub fn lay_out(tree: Tree, sizes: [Totals?], startup: [List<Text>]) -> Layout {
+  proved require sizes.size == tree.nodes.size
   proved require every names in startup { tree.reaches(top, names) is not none }
   claim result.keeps_no_more(tree, startup)
   claim result.mirrors(tree)
@@ -56,16 +59,18 @@ pub fn lay_out(tree: Tree, startup: [List<Text>]) -> Layout {
     layout.mark_startup(tree, names, proof_only(startup))
   }
 
-  prove layout.keeps_no_more(tree, startup)
+  prove keeps_only_startup(layout.places, tree, startup)
   prove every names in startup { is_marked(layout.places, tree, names) }
 
   // What has to be real anyway makes the best home, since then nothing is stored twice. Other
   // things stay where the source has them.
   layout.keep_startup(tree, proof_only(startup))
+  layout.move_homes(tree, sizes, proof_only(startup))
   layout.find_homes(tree, proof_only(startup), place => not place.is_link)
 
   // Only links reach what's outside the source.
   layout.find_homes(tree, proof_only(startup), _ => true)
+  proof all_have_homes(layout, tree)
   layout
 }
 
@@ -127,8 +132,8 @@ fn Layout.mark_startup(edit self, tree: Tree, names: List<Text>, startup: Startu
 // Keeps each node's first startup place. A folder's is kept even if it has a home already, since
 // the things in it may not.
 fn Layout.keep_startup(edit self, tree: Tree, startup: Startup) {
-  proved require @mirrors(tree) and @keeps_no_more(tree, startup)
-  claim @keeps_no_more(tree, startup)
+  proved require @mirrors(tree) and keeps_only_startup(@places, tree, startup)
+  claim keeps_only_startup(@places, tree, startup)
   claim @mirrors(tree) and extends(@places, old @places)
 
   var id: Size = 0, is_seen = tree.nodes.map(_ => false)
@@ -145,20 +150,117 @@ fn Layout.keep_startup(edit self, tree: Tree, startup: Startup) {
   }
 }
 
-// Keeps the first suitable place of each node that has no home yet.
+// Startup paths can make a folder real in several places. Its home should be the one that lacks the
+// least, since each entry that's real only elsewhere takes an alias.
+fn Layout.move_homes(edit self, tree: Tree, sizes: [Totals?], startup: Startup) {
+  proved require sizes.size == tree.nodes.size
+  proved require @mirrors(tree) and keeps_only_startup(@places, tree, startup)
+  claim keeps_only_startup(@places, tree, startup)
+  claim @mirrors(tree) and extends(@places, old @places)
+
+  @homes = @best_homes(tree, sizes)
+  for id in 1..@places.size {
+    invariant @places.size == old @places.size and @places[0] == (old @places)[0]
+    invariant every other, place in @places {
+      place == Place { ..(old @places)[other], branch: place.branch }
+        and place.branch < @places.size
+    }
+
+    invariant every done in 1..id { @places[done].branch == branch_of(@places, @homes, done) }
+
+    @places[id].branch = branch_of(@places, @homes, id)
+  }
+}
+
+fn Layout.best_homes(self, tree: Tree, sizes: [Totals?]) -> List<Size?> {
+  proved require @mirrors(tree) and sizes.size == tree.nodes.size
+  claim are_other_homes(result, self)
+
+  ready = @ready_entries(tree, sizes)
+  var homes = copy @homes
+  for id, place in @places {
+    invariant are_other_homes(homes, self)
+
+    // Every lookup starts at the top, so that stays.
+    if not place.is_kept() or place.node == top { continue }
+
+    // Of two equals, the one that's in a home saves an alias.
+    home = homes[place.node] else panic("a kept place's node has a home")
+    rank = (ready[id], is_in_home(@places, homes, id))
+    if rank > (ready[home], is_in_home(@places, homes, home)) { homes[place.node] = id }
+  }
+
+  homes
+}
+
+// For each kept place, how many of its entries would need no alias if it were the home. Those are
+// the startup paths, and the folders that would make as good a home as any.
+fn Layout.ready_entries(self, tree: Tree, sizes: [Totals?]) -> List<Size> {
+  proved require @mirrors(tree) and sizes.size == tree.nodes.size
+  claim result.size == @places.size
+
+  var ready = @places.map(_ => Size(0)), most = tree.nodes.map(_ => Size(0))
+  for id in @kept_innermost_first(sizes) {
+    first = @places[id].first_child else panic("the place is kept")
+    node = @places[id].node
+    var count: Size = 0
+    for index, entry in tree.nodes[node].entries() {
+      invariant count <= index
+
+      child = @places[first + index]
+      is_best = child.is_kept() and ready[first + index] == most[entry.node]
+      if child.is_startup or is_best { count += 1 }
+    }
+
+    ready[id] = count
+    most[node] = max(most[node], count)
+  }
+
+  ready
+}
+
+// A folder has more folders than anything in it. Of those that never end, the last found go first.
+fn Layout.kept_innermost_first(self, sizes: [Totals?]) -> List<Size> {
+  proved require @places.all(place => place.node < sizes.size)
+  claim result.all(id => id < @places.size and @places[id].is_kept())
+
+  var kept = List<Size>()
+  for id, place in @places {
+    if place.is_kept() { kept.push(id) }
+  }
+
+  kept.sort_with((a, b) => match (sizes[@places[a].node], sizes[@places[b].node]) {
+    (some(one), some(other)) => one.folders.compare(other.folders) < 0
+    (none, none) => @places[a].node > @places[b].node
+    (one, _) => one is not none
+  })
+
+  kept
+}
+
+fn is_in_home(places: [Place], homes: [Size?], id: Size) -> Bool {
+  parent = places[id].parent
+  homes[places[parent].node] == some(parent)
+}
+
+fn branch_of(places: [Place], homes: [Size?], id: Size) -> Size {
+  if is_in_home(places, homes, id) { id } else { places[places[id].parent].branch }
+}
+
+// Gives each node that has no home yet its first suitable place in a home.
 fn Layout.find_homes(edit self, tree: Tree, startup: Startup, is_suitable: pure fn(Place) -> Bool) {
   proved require @mirrors(tree) and @keeps_no_more(tree, startup)
   claim @keeps_no_more(tree, startup)
   claim @mirrors(tree) and extends(@places, old @places)
-  claim every place in @places {
-    if is_suitable(place) { @homes[place.node] is not none }
+  claim every id, place in @places {
+    if place.branch == id and is_suitable(place) { @homes[place.node] is not none }
   }
 
   var id: Size = 0
   while id < @places.size {
     decreases (@homes.count(home => home is none), @places.size - id)
 
-    if @homes[@places[id].node] is none and is_suitable(@places[id]) {
+    if @homes[@places[id].node] is none and @places[id].branch == id and is_suitable(@places[id]) {
       _ = @keep(tree, id, startup)
     }
 
@@ -191,6 +293,7 @@ fn Layout.keep(edit self, tree: Tree, id: Size, startup: Startup) -> Size {
   children = List.filled_by(entries.size, index => Place {
     path: child_path(place.path, entries[index].name),
     node: entries[index].node,
+    parent: id,
     is_link: entries[index].is_link,
     is_startup: place.is_startup,
     branch: if is_home { first + index } else { place.branch },

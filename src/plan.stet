@@ -173,7 +173,7 @@ pub fn make_plan(tree: Tree, sizes: [Totals?], request: Request) -> Plan {
 
   // If any choice of aliases meets the limit, the plan does, with no more aliases than that one.
   claim if request.is_valid(tree) {
-    layout = lay_out(tree, request.startup)
+    layout = lay_out(tree, sizes, request.startup)
     every other: List<Bool> {
       if is_choice(other, tree, layout) and request.allows(bytes_with(other, tree, sizes, layout)) {
         succeeds and result.table.size <= other.count(is_aliased => is_aliased)
@@ -183,7 +183,7 @@ pub fn make_plan(tree: Tree, sizes: [Totals?], request: Request) -> Plan {
 
   claim if fails Refusal.over_limit(smallest) {
     not request.allows(smallest.value())
-      and is_smallest(smallest.value(), tree, sizes, lay_out(tree, request.startup))
+      and is_smallest(smallest.value(), tree, sizes, lay_out(tree, sizes, request.startup))
   }
 
   if tree.follow([aliases.file_name]) is not none { fail Refusal.table_name_taken }
@@ -194,7 +194,7 @@ pub fn make_plan(tree: Tree, sizes: [Totals?], request: Request) -> Plan {
     if sizes[node] is none { fail Refusal.startup_endless(names.join("/")) }
   }
 
-  layout = lay_out(tree, request.startup)
+  layout = lay_out(tree, sizes, request.startup)
   proof startup_has_sizes(tree, sizes, layout, request.startup)
   costs = copy_costs(layout, sizes)
   is_endless = costs.map(cost => cost is none)

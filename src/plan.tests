@@ -210,7 +210,7 @@ test "a startup folder's files aren't stored again in the folder's home" {
 
   plan = plan_for(tree, 1100, [["hi", "logo"], ["ta"]])
   check_plan(tree, plan)
-  expect plan.table == [Alias { path: "hi/sale", target: "ta/sale" }]
+  expect plan.table == [Alias { path: "hi", target: "ta" }]
 }
 
 test "a startup path may go around a loop" {

@@ -7,13 +7,20 @@ pub spec fn Layout.has_children(self, tree: Tree, id: Int) -> Bool {
   first = place.first_child else return true
   node = tree.nodes.get(place.node) else return false
   home = (@homes.get(place.node) else none) else return false
-  every index, entry in node.entries() {
+  id < first and every index, entry in node.entries() {
     @places.get(first + index) is some(child)
       and child.node == entry.node
+      and child.parent == id
       and child.path == joined(place.path, entry.name)
       and (child.is_startup or not place.is_startup)
       and child.branch == if home == id { first + index } else { place.branch }
   }
+}
+
+spec fn Layout.has_parent(self, tree: Tree, id: Int) -> Bool {
+  place = @places.get(id) else return false
+  parent = @places.get(place.parent) else return false
+  place.parent < id and parent.is_kept() and tree.has_entry(parent.node, place.node)
 }
 
 pub spec fn has_unique_paths(places: [Place]) -> Bool {
@@ -40,6 +47,9 @@ pub spec fn Layout.mirrors(self, tree: Tree) -> Bool {
         id < @places.size and @places[id].node == node and @places[id].is_kept()
       }
     })
+    and @places[0].parent == 0
+    and @places[0].branch == 0
+    and (every id in 1..@places.size { @has_parent(tree, id) })
     and has_unique_paths(@places)
     and (every id in 1..@places.size { has_kept(@places[..id], parent_path(@places[id].path)) })
     and (every place in @places { tree.node_at(place.path) == place.node })
@@ -84,6 +94,56 @@ spec fn keeps_only_ways(places: [Place], tree: Tree, startup: [List<Text>]) -> B
   every place in places {
     if place.is_kept() { leads_to_any(tree, place.path, startup) }
   }
+}
+
+// What holds until things that startup doesn't need get their homes.
+spec fn keeps_only_startup(places: [Place], tree: Tree, startup: [List<Text>]) -> Bool {
+  marks_no_more(places, startup) and every place in places {
+    if place.is_kept() { place.is_startup or leads_to_any(tree, place.path, startup) }
+  }
+}
+
+// The same nodes have homes as in the layout, at any of their kept places. The top's is the same.
+spec fn are_other_homes(homes: [Size?], layout: Layout) -> Bool {
+  homes.size == layout.homes.size
+    and homes.get(top) == layout.homes.get(top)
+    and every node, home in homes {
+      match home {
+        some(id) => layout.places.get(id) is some(place) and place.node == node and place.is_kept()
+        none => layout.homes[node] is none
+      }
+    }
+}
+
+// Each place stands for the same node as an entry of its folder's home.
+proof fn all_have_homes(layout: Layout, tree: Tree) {
+  require layout.mirrors(tree)
+  require every id, place in layout.places {
+    if place.branch == id { layout.homes[place.node] is not none }
+  }
+
+  claim every place in layout.places { layout.homes[place.node] is not none }
+
+  prove every id in 1..layout.places.size { layout.homes[layout.places[id].node] is not none } by {
+    has_home(layout, tree, id)
+  }
+}
+
+proof fn has_home(layout: Layout, tree: Tree, id: Int) {
+  require layout.mirrors(tree) and 1 <= id < layout.places.size
+  claim any twin, place in layout.places {
+    place.branch == twin and place.node == layout.places[id].node
+  }
+
+  place = layout.places[id]
+  prove layout.has_parent(tree, id) and layout.has_children(tree, place.parent)
+  folder = layout.places[place.parent].node
+  home = layout.homes[folder] else return
+  first = layout.places[home].first_child else return
+  index = tree.nodes[folder].entries().find_where(entry => entry.node == place.node) else return
+  prove layout.has_children(tree, home)
+  prove layout.places[first + index].branch == first + index
+    and layout.places[first + index].node == place.node
 }
 
 // No place is lost or changed, other than by being kept or marked.
