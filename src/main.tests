@@ -289,6 +289,17 @@ test "the output can't replace anything, or go inside the source" with scenarios
   })
 }
 
+test "the output can't go in an outside folder that the source links to" with scenarios {
+  with_source(["../art/logo = 12345", "pictures -> ../art"], () => {
+    expect run_command("write app art/out --outside art") == CommandResult {
+      exit_code: 1,
+      stderr: "plaincopy: the output can't be inside the source\n",
+    }
+
+    expect not exists("art/out")
+  })
+}
+
 test "the output needs a free name in a folder that exists" with scenarios {
   with_source(shop + ["../empty/", "../link -> gone"], () => {
     (out, message) = each(
