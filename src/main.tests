@@ -300,6 +300,31 @@ test "the output can't go in an outside folder that the source links to" with sc
   })
 }
 
+const folders: List<Str> = ["app", "app/hi", "art", "art/icons", "art/icons/small", "art-old"]
+
+test "a write is refused just where its output would become part of the source" (
+  links: List<(u8, u8)>,
+  place: u8,
+) with scenarios {
+  var lines = folders.map(folder => "../{folder}/")
+  for index, (from, to) in links.first_items(3) {
+    lines.push("../{pick_folder(from)}/link{index} -> /here/{pick_folder(to)}")
+  }
+
+  out = "{pick_folder(place)}/out"
+  with_source(lines.map(line => line[..]), () => {
+    before = run_command("plan app --outside .")
+    written = run_command("write app {out} --outside .")
+    expect run_command("plan app --outside .") == before
+
+    main_host().run_function(() => make_source(["../{out}/"]))
+    is_in_source = run_command("plan app --outside .") != before
+    expect written.exit_code == Int(is_in_source)
+  })
+}
+
+fn pick_folder(number: u8) -> Str { folders[Int(number) % folders.size] }
+
 test "the output needs a free name in a folder that exists" with scenarios {
   with_source(shop + ["../empty/", "../link -> gone"], () => {
     (out, message) = each(
