@@ -34,7 +34,7 @@
   copied, however many empty files or folders it has.
 - The counts of the output include its top folder and the table's file.
 - A write is refused if the disk lacks the bytes or the inodes for it, if the output exists, or if
-  it would be inside the source.
+  it would be inside the source, or inside an outside folder that the source's links reach.
 - A source with its own aliases.json at the top is refused. A write fails if the source has a name
   like .partial-tree-of-NAME anywhere, since that marks an unfinished write.
 - A write that's killed outright leaves .partial-tree-of-NAME beside the output, until the next

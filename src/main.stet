@@ -71,8 +71,14 @@ fn read_startup(list: Path) -> List<List<Text>> {
   paths
 }
 
+fn scan(folder: Path, options: Options) -> Source {
+  claim never uses files except [files.read]
+
+  source.scan(folder, options.outside.map(other => other.path()))
+}
+
 // Prints the prediction before anything is written.
-fn predict(folder: Path, options: Options) -> (Source, Plan) {
+fn predict(found: Source, options: Options) -> Plan {
   claim never uses files except [files.read]
 
   request = plan.Request {
@@ -80,19 +86,19 @@ fn predict(folder: Path, options: Options) -> (Source, Plan) {
     startup: if options.startup is some(list) { read_startup(list.path()) } else { [] },
   }
 
-  found = source.scan(folder, options.outside.map(other => other.path()))
   sizes = expansion.full_sizes(found.tree)
   io.write_stdout(report.findings(found, sizes[top]))
   chosen = plan.make_plan(found.tree, sizes, request)
   io.write_stdout(report.decisions(chosen))
-  (found, chosen)
+  chosen
 }
 
 data OutputInsideSource {}
 
 fn write(folder: Path, out: cli.File, options: Options) {
-  if io.is_within(out.path(), folder) { fail OutputInsideSource {} }
-  (found, chosen) = predict(folder, options)
+  found = scan(folder, options)
+  if found.would_hold(out.path()) { fail OutputInsideSource {} }
+  chosen = predict(found, options)
   output.check_room("{out.setting().parent_folder()}", chosen.size)
 
   // Ctrl-C cancels the write, which then removes its unfinished tree.
@@ -116,7 +122,7 @@ fn run(command: Command) {
   claim if command is not :write(_, _, _) { file_trees.save_tree_with never called }
 
   match command {
-    :plan(folder, options) => _ = predict(folder.path(), options)
+    :plan(folder, options) => _ = predict(scan(folder.path(), options), options)
     :write(folder, out, options) => write(folder.path(), out, options)
     :find(out, path) => find(out.path(), path)
   }

@@ -23,6 +23,11 @@ pub data Source { tree: Tree, origins: List<Origin>, left_out: List<LeftOut> }
 // The node's own path, as a message shows it.
 pub fn Source.path_of(self, node: Size) -> Text { below(@origins[top].path, @origins[node].path) }
 
+// Whether `path` is in any folder that the source reaches. It doesn't have to exist.
+pub fn Source.would_hold(self, path: Path) -> Bool {
+  @origins.any(origin => origin.stat.kind is :folder and io.is_within(path, disk_path(origin.path)))
+}
+
 pub fn Source.mode_of(self, node: Size) -> Int {
   path = disk_path(@origins[node].path)
   metadata = file_details.metadata(path, follow: false) else fail io.error(path, :missing)
