@@ -85,6 +85,13 @@ test "a folder that others can't enter stays closed to them" {
   expect mode_at("out/inner") == mode and mode_at("out/link") == mode
 }
 
+test "a link doesn't open up what's in a private folder" {
+  make_source(["drafts/sale = x", "hi/sale -> ../drafts/sale"])
+  file_details.chmod("app/drafts", 0o700)
+  write_after(() => {})
+  expect mode_at("out/hi/sale") == 0o600
+}
+
 test "a copy is too large if its bytes or its names don't fit" {
   space = unix.DiskSpace { total: 900, free: 100, available: 50, files: 90, files_free: 10 }
   expect not is_too_large(Totals.new(100, 5, 5), space)
