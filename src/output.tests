@@ -9,7 +9,7 @@ import ./source { scan }
 with Fs, Disk, FileInfo, FileControl = FakeDisk.new(), Process = unix.FakeProcess.new()
 
 fn write_after(change: fn()) {
-  found = scan("app")
+  found = scan("app", ["."])
   plan = make_plan(found.tree, expansion.full_sizes(found.tree), Request {})
   change()
   write(found, plan, "out")
@@ -90,6 +90,50 @@ test "a link doesn't open up what's in a private folder" {
   file_details.chmod("app/drafts", 0o700)
   write_after(() => {})
   expect mode_at("out/hi/sale") == 0o600
+}
+
+// Whether the file's own mode and those of the folders above it let in the group (`shift` is 3) or
+// others (0).
+fn can_read(path: Str, shift: Int) -> Bool {
+  names = path.split('/').list()
+  every depth in 1..=names.size {
+    needed = if depth == names.size { 0o4 } else { 0o1 }
+    mode_at(system.any_path(names[..depth].join("/"))) is some(mode)
+      and ((mode >> shift) & needed) != 0
+  }
+}
+
+const folder_modes = [0o755, 0o755, 0o750, 0o705, 0o700, 0o744, 0o711]
+const file_modes = [0o644, 0o644, 0o640, 0o600]
+
+test "a copy can be read by just those who can read its original by some name" (picks: [u8; 8]) {
+  make_source([
+    "a/b/one = x",
+    "c/",
+    "../art/d/two = x",
+    "to_one -> a/b/one",
+    "to_b -> a/b",
+    "to_two -> ../art/d/two",
+    "to_d -> ../art/d",
+  ])
+  has_hard_link = picks[7] % 2 == 1
+  if has_hard_link { file_details.make_hard_link("app/a/b/one", "app/c/one") }
+  for index, folder in ["app/a", "app/a/b", "app/c", "art", "art/d"] {
+    file_details.chmod(system.any_path(folder), folder_modes[picks[index] % 7])
+  }
+
+  file_details.chmod("app/a/b/one", file_modes[picks[5] % 4])
+  file_details.chmod("art/d/two", file_modes[picks[6] % 4])
+  write_after(() => {})
+  for shift in [3, 0] {
+    (by_folders, two) = (can_read("app/a/b/one", shift), can_read("art/d/two", shift))
+    one = by_folders or can_read("app/c/one", shift)
+    expect can_read("out/to_one", shift) == one and can_read("out/to_two", shift) == two
+    expect can_read("out/a/b/one", shift) == by_folders
+      and can_read("out/to_b/one", shift) == by_folders
+    expect can_read("out/c/one", shift) == can_read("app/c/one", shift)
+    expect can_read("out/to_d/two", shift) == two
+  }
 }
 
 test "a copy is too large if its bytes or its names don't fit" {
