@@ -40,7 +40,8 @@
 - A write that's killed outright leaves .partial-tree-of-NAME beside the output, until the next
   write to that name. Ctrl-C, SIGTERM and SIGHUP leave nothing.
 - A copy stays executable or private if its original is, and a private source gives a private output.
-  A folder that others may list but not enter counts as private. Owners, times and attributes aren't
-  kept.
+  A folder that others may list but not enter counts as private. So does all that's in a private
+  folder, unless it has a hard link in an open one, or that folder is above the source. Owners,
+  groups, times and attributes aren't kept.
 - In the table, a byte B of a name that isn't UTF-8 is written as the character U+10FE00 + B.
 - A file's own absolute path has to fit the system's 4,095 bytes. Paths of the output can be longer.

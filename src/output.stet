@@ -40,7 +40,7 @@ pub fn write(source: Source, plan: Plan, out: Path) {
     max_depth: Size.largest(),
     allow_control_chars: true,
     allow_executable: true,
-    mode: (folder_mode(source, top) & 0o066) | 0o600,
+    mode: (source.mode_of(top) & 0o066) | 0o600,
   }
 
   file_trees.save_tree_with(out, options, writer => {
@@ -60,19 +60,10 @@ pub fn write(source: Source, plan: Plan, out: Path) {
   })
 }
 
-// The writer lets in whoever may list a folder, so only those who may also enter it keep any
-// rights.
-fn folder_mode(source: Source, node: Size) -> Int {
-  var mode = source.mode_of(node)
-  if (mode & 0o010) == 0 { mode &= ~0o070 }
-  if (mode & 0o001) == 0 { mode &= ~0o007 }
-  mode
-}
-
 // Writes a file or an empty folder, and returns what it wrote.
 fn write_one(edit writer: TreeWriter, source: Source, item: Item) -> Totals {
   if source.tree.nodes[item.node] is :folder(_) {
-    if item.path != "" { writer.add_folder(item.path, folder_mode(source, item.node)) }
+    if item.path != "" { writer.add_folder(item.path, source.mode_of(item.node)) }
     return Totals.new(folders: 1)
   }
 

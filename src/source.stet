@@ -17,8 +17,9 @@ pub table Defect | message: Str {
 
 pub data LeftOut { path: Text, defect: Defect }
 
-// `origins` has an item for each of the tree's nodes.
-pub data Source { tree: Tree, origins: List<Origin>, left_out: List<LeftOut> }
+// `origins` and `masks` have an item for each of the tree's nodes. A mask has the mode bits of
+// those who can get through the folders above the node, by any of its hard links.
+pub data Source { tree: Tree, origins: List<Origin>, masks: List<Int>, left_out: List<LeftOut> }
 
 // The node's own path, as a message shows it.
 pub fn Source.path_of(self, node: Size) -> Text { below(@origins[top].path, @origins[node].path) }
@@ -28,10 +29,26 @@ pub fn Source.would_hold(self, path: Path) -> Bool {
   @origins.any(origin => origin.stat.kind is :folder and io.is_within(path, disk_path(origin.path)))
 }
 
+// The node's mode, less the rights of those who can't get to it, or into it. Its copy may be in a
+// folder that's open to them.
 pub fn Source.mode_of(self, node: Size) -> Int {
-  path = disk_path(@origins[node].path)
+  origin = @origins[node]
+  mode = read_mode(origin.path) & @masks[node]
+  if origin.stat.kind is :folder { mode & who_may_enter(mode) } else { mode }
+}
+
+fn read_mode(absolute: Str) -> Int {
+  path = disk_path(absolute)
   metadata = file_details.metadata(path, follow: false) else fail io.error(path, :missing)
   metadata.mode
+}
+
+// A mask that keeps the owner's rights, and those of the group and of others if they may enter.
+fn who_may_enter(folder_mode: Int) -> Int {
+  var mask = 0o700
+  if (folder_mode & 0o010) != 0 { mask |= 0o070 }
+  if (folder_mode & 0o001) != 0 { mask |= 0o007 }
+  mask
 }
 
 // Passes a file's bytes to `f`. Fails if it's no longer the file that the plan was made for.
@@ -57,7 +74,9 @@ type Scan {
   top_path: Text,
   allowed_folders: List<Text>,
   origins: List<Origin> = [],
+  masks: List<Int> = [],
   node_by_identity: Map<Identity, Size> = Map(),
+  mask_by_folder: Map<Text, Int> = Map(),
   left_out: List<LeftOut> = [],
 }
 
@@ -81,7 +100,12 @@ pub fn scan(folder: Path, outside: [Path] = []) -> Source {
     }
   }
 
-  Source { tree: Tree { nodes }, origins: state.origins, left_out: state.left_out }
+  Source {
+    tree: Tree { nodes },
+    origins: state.origins,
+    masks: state.masks,
+    left_out: state.left_out,
+  }
 }
 
 fn Scan.read_folder(edit self, origin: Origin) -> List<Entry> {
@@ -136,12 +160,35 @@ fn Scan.node_for(edit self, origin: Origin) -> Size {
   }
 
   node = @node_by_identity.get_or_insert(identity, @origins.size)
-  if node == @origins.size { @origins.push(origin) }
+  if node == @origins.size {
+    @origins.push(origin)
+    @masks.push(0)
+  }
+
+  mask = @mask_inside(folder_of(origin.path))
+  @masks[node] |= mask
   node
+}
+
+// Who can get into this folder from the source's top. The output has a top of its own to guard it.
+fn Scan.mask_inside(edit self, folder: Str) -> Int {
+  if is_within(@top_path, folder) { return 0o777 }
+  if @mask_by_folder.get(folder) is some(known) { return known }
+
+  mask = who_may_enter(read_mode(folder)) & @mask_inside(folder_of(folder))
+  @mask_by_folder[folder] = mask
+  mask
 }
 
 // Links are the input here, so they have to be able to choose a path. `follow` limits where to.
 fn disk_path(absolute: Str) -> Path { system.any_path(absolute) }
+
+fn folder_of(absolute: Str) -> Str {
+  folder = absolute.cut_last('/').0
+  if folder == "" { "/" } else { folder }
+}
+
+expect folder_of("/app/a") == "/app" and folder_of("/app") == "/" and folder_of("/") == "/"
 
 fn as_prefix(folder: Str) -> Text {
   if folder == "/" { folder } else { "{folder}/" }
