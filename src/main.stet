@@ -27,6 +27,9 @@ claim before file_trees.save_tree_with(_, options, _) {
   options.durable and not options.replace_target and not options.allow_empty_target
 }
 
+// No clock cuts the cleanup after a signal short, since it takes as long as the tree is large.
+claim before sockets.until_signal(_, grace, _) { grace >= 365 * 24h }
+
 // Copies a tree that's full of links as plain files and folders.
 type Command =
   | plan(source: cli.File, Options)  // say what the copy would hold, and write nothing
