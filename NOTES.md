@@ -38,7 +38,8 @@
 - A source with its own aliases.json at the top is refused. A write fails if the source has a name
   like .partial-tree-of-NAME anywhere, since that marks an unfinished write.
 - A write that's killed outright leaves .partial-tree-of-NAME beside the output, until the next
-  write to that name. Ctrl-C, SIGTERM and SIGHUP leave nothing.
+  write to that name. Ctrl-C, SIGTERM and SIGHUP leave nothing, however long removing it takes. A
+  second Ctrl-C kills the write outright.
 - A copy stays executable or private if its original is, and a private source gives a private output.
   A folder that others may list but not enter counts as private. So does all that's in a private
   folder, unless it has a hard link in an open one, or that folder is above the source. Owners,

@@ -104,9 +104,10 @@ fn write(folder: Path, out: cli.File, options: Options) {
   chosen = predict(found, options)
   output.check_room("{out.setting().parent_folder()}", chosen.size)
 
-  // Ctrl-C cancels the write, which then removes its unfinished tree.
+  // Ctrl-C cancels the write, which then removes its unfinished tree. A second one ends it at once.
+  grace = 365 * 24h
   (_, received) =
-    sockets.until_signal([:int, :term, :hup], 1m, () => output.write(found, chosen, out.path()))
+    sockets.until_signal([:int, :term, :hup], grace, () => output.write(found, chosen, out.path()))
   if received is some(signal) { Signals.exit_with_signal(signal) }
 }
 
