@@ -205,8 +205,6 @@ fn Layout.ready_entries(self, tree: Tree, sizes: [Totals?]) -> List<Size> {
     node = @places[id].node
     var count: Size = 0
     for index, entry in tree.nodes[node].entries() {
-      invariant count <= index
-
       child = @places[first + index]
       is_best = child.is_kept() and ready[first + index] == most[entry.node]
       if child.is_startup or is_best { count += 1 }

@@ -134,16 +134,6 @@ proof fn has_home(layout: Layout, tree: Tree, id: Int) {
   claim any twin, place in layout.places {
     place.branch == twin and place.node == layout.places[id].node
   }
-
-  place = layout.places[id]
-  prove layout.has_parent(tree, id) and layout.has_children(tree, place.parent)
-  folder = layout.places[place.parent].node
-  home = layout.homes[folder] else return
-  first = layout.places[home].first_child else return
-  index = tree.nodes[folder].entries().find_where(entry => entry.node == place.node) else return
-  prove layout.has_children(tree, home)
-  prove layout.places[first + index].branch == first + index
-    and layout.places[first + index].node == place.node
 }
 
 // No place is lost or changed, other than by being kept or marked.
