@@ -9,6 +9,14 @@
   to the parent of the link's target, which no plain tree can imitate.
 - **May a link lead out of the source?** Only into a folder that the user names. Otherwise the run
   is refused, since following the link could ship a private file and dropping it would lose a path.
+- **Should the number of files have a limit too?** Here only bytes do. So repeats of empty files
+  and folders are always copied, and a blowup of those is refused for lack of room, at any limit.
+- **Is a folder a repeat if it just has the same links as another?** Here it isn't. A language
+  folder with a link to each picture takes an alias for each, where one for the folder could do.
+- **Should aliases point to the shortest path?** Here they don't, so a limit can be refused that
+  shorter targets would just meet. Those would move more files from where the source has them.
+- **Should a copy keep its group?** Here it gets the group of whoever runs the program, as with
+  `cp`. So a file that only one group may read becomes readable by that other group.
 
 ## Rules that must always hold
 1. Every path that reached a file before gives the same bytes afterward, directly or through the
@@ -30,8 +38,7 @@
   makes a folder real in several places, the target is the one that needs the fewest aliases inside.
 - "Fewest aliases" and "smallest output" take those targets as given, and alias a repeat as a whole.
   Other targets, or an alias for just a part of a repeat, might have shorter paths.
-- The limit is only on bytes, so a repeat that's no larger than its line in the table is always
-  copied, however many empty files or folders it has.
+- A repeat that's no larger than its line in the table is always copied.
 - The counts of the output include its top folder and the table's file.
 - A write is refused if the disk lacks the bytes or the inodes for it, if the output exists, or if
   it would be inside the source, or inside an outside folder that the source's links reach.

@@ -66,8 +66,9 @@ read into that graph, and stop before anything is printed or copied.
 - The predicted bytes are within the limit. If any choice of repeats to alias would meet the limit,
   the plan meets it, and no such choice has fewer aliases. If none would, the refusal gives the
   smallest size that any choice has.
-- Those choices take the aliases' targets as given, and alias only whole repeats. All that can't be
-  left out is one path for each file and folder, the startup paths and the folders above them.
+- Those choices take the aliases' targets as given, and alias only whole repeats. Other targets
+  could give a smaller table, and choosing them is only tested. All that can't be left out is one
+  path for each file and folder, the startup paths and the folders above them.
 - A plan is refused for nothing else but a startup path that's missing or leads to a loop, or a
   source that has its own aliases.json.
 - Working out the sizes and the plan always ends, and making the plan from the sizes never panics.
@@ -82,6 +83,8 @@ no output.
 
 **Only tested:** reading the options, the startup list and the links on the disk, which links are
 named as loops, which path an alias points to, that the table's JSON reads back, the rest of `find`,
-what's printed, and the copying itself, with its modes and its cleanup after a signal. The tests
-compare random trees with what the real kernel gives for their paths. They also simulate a kill, a
-power cut and a failing disk during a write, after which the output has to be whole or missing.
+what's printed, that the output isn't inside the source, and the copying itself, with its modes and
+its cleanup after a signal. The tests compare random trees with what the real kernel gives for their
+paths, and a shared folder's aliases with the fewest that any targets give. They also simulate a
+kill, a power cut and a failing disk during a write, after which the output has to be whole or
+missing. The test in slow/ is run by hand, as its first lines say.
