@@ -1,44 +1,65 @@
 # Notes
 
 ## Open questions about the spec
-- **What does the app's table look like?** The spec gives no format, so it's a JSON object from
-  path to path, in aliases.json at the top of the output. It's there even when it's empty.
-- **What does the size limit measure?** Here it's the sum of the files' lengths, the table's
-  included. It doesn't count disk blocks, or the packaging tool's headers and compression.
-- **Does "every path" include those with `..` in them?** Here it doesn't. After a link, `..` leads
-  to the parent of the link's target, which no plain tree can imitate.
-- **May a link lead out of the source?** Only into a folder that the user names. Otherwise the run
-  is refused, since following the link could ship a private file and dropping it would lose a path.
-- **Should the number of files have a limit too?** Here only bytes do. So repeats of empty files
-  and folders are always copied, and a blowup of those is refused for lack of room, at any limit.
-- **Is a folder a repeat if it just has the same links as another?** Here it isn't. A language
-  folder with a link to each picture takes an alias for each, where one for the folder could do.
-- **Should aliases point to the shortest path?** Here they don't, so a limit can be refused that
-  shorter targets would just meet. Those would move more files from where the source has them.
-- **Should a copy keep its group?** Here it gets the group of whoever runs the program, as with
-  `cp`. So a file that only one group may read becomes readable by that other group.
+- **What is an entry's "target", when a folder picks the one to fall back on?** Here it's the path
+  that its alias would point to. So a folder of links isn't fallen back on, unless startup makes its
+  files real. A folder that startup makes real in several places counts as one.
+- **May a fallback replace aliases that only loops need?** Here it does if that takes fewer lines,
+  however high the limit is. With no limit, it doesn't.
 
 ## Rules that must always hold
 1. Every path that reached a file before gives the same bytes afterward, directly or through the
    table.
 2. The bytes, files and folders that were predicted are exactly those that get written.
 3. A path that the app needs at startup is a real file, which opens without the table.
-4. The output is never over the size limit, and its table is no longer than that takes.
+4. The output is never over the size limit, and its table is no longer than that takes. With
+   `--fallbacks` the table needn't be the shortest, but it's never longer than without.
 5. The output has only plain files and folders, and no loop makes a run go on forever.
 6. The output appears whole or not at all, and nothing that was already on the disk is changed.
+7. A path that reached nothing before reaches nothing afterward, unless it reaches the table's file.
 
 ## Other rules
+These were open questions, and the owner has settled them:
+- The table is a JSON object, in aliases.json at the top of the output, even when it's empty.
+- The limit is on the sum of the files' lengths, the table's included. It doesn't count disk blocks,
+  or the packaging tool's headers and compression.
+- "Every path" leaves out those with `..` in them.
+- A link may lead out of the source only into a folder that the user names. Otherwise the run is
+  refused.
+- The number of files has no limit. So a blowup of empty files and folders is refused for lack of
+  room, at any limit.
+- Aliases don't point to the shortest path, so a limit can be refused that shorter targets would
+  just meet.
+- A copy gets the group of whoever runs the program, as with `cp`.
+- A folder that just has the same links as another is a repeat only with `--fallbacks`.
+
+With `--fallbacks` and a limit:
+- Two folders match if they have the same names, each leading to the same file or to matching
+  folders. One that never ends matches only itself. Matching folders count as one folder, which the
+  source stores where it stores the most of their files. A copy of one keeps its own mode.
+- A folder may fall back only on the other folder that holds the most of its entries' targets under
+  the same names, the first in byte order on a tie. One that others fall back on has no fallback.
+- Each name that differs has a line: an alias, its own path, or `null`. The others aren't written,
+  unless startup or another line needs them there.
+- A limit that's met without the option is met with it. Nothing is aliased or falls back that the
+  limit doesn't need, and no folder keeps aliases that its fallback would replace with fewer lines
+  within the limit. Of two tables that are as long, the one with fewer fallbacks is preferred.
+- A refusal gives the smallest limit that succeeds with the option.
+- 22 languages that link singly to 20,000 pictures take at most about twice as long to plan.
+
+The rest:
 - Hard links are repeats, as symbolic links are. Separate files with the same bytes aren't.
 - A dangling link, a circle of links, a pipe, a socket or a device is reported and left out. A file
   or a folder that can't be read fails the run.
-- Every link that's on a loop is reported. A repeat that's on a loop, or leads to one, is always
-  aliased, and a startup folder that has a loop in it is refused.
+- Every link that's on a loop is reported. A repeat that's on a loop, or leads to one, is never
+  copied, and a startup folder that has a loop in it is refused.
 - An alias points to a path that startup makes real if there is one, and otherwise to where the
   source stores its file or folder. So a real folder of the source can become an alias. If startup
   makes a folder real in several places, the target is the one that needs the fewest aliases inside.
 - "Fewest aliases" and "smallest output" take those targets as given, and alias a repeat as a whole.
   Other targets, or an alias for just a part of a repeat, might have shorter paths.
-- A repeat that's no larger than its line in the table is always copied.
+- A repeat that's no larger than its line in the table is always copied, unless its folder falls
+  back on another.
 - The counts of the output include its top folder and the table's file.
 - A write is refused if the disk lacks the bytes or the inodes for it, if the output exists, or if
   it would be inside the source, or inside an outside folder that the source's links reach.
