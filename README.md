@@ -45,8 +45,13 @@ startup path directly. For any other, go through its names once, and don't look 
 
     real = ""
     for name in path.split("/"):
-        real = name if real == "" else real + "/" + name
-        real = table.get(real, real)
+        step = join(real, name)
+        if step not in table and real + "/" in table:
+            step = join(table[real + "/"], name)
+        real = table.get(step, step)
+
+`join` puts a slash between the two, unless the first is `""`. A `null` means not found, and ends
+the lookup.
 
 An aliased folder may also exist, with just the startup files in it, as ta/pictures does above.
 

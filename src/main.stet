@@ -117,7 +117,8 @@ data NotFound { path: Text }
 fn find(out: Path, path: Str) {
   names = parse_path(path)
   folder = io.Folder.open_to_read(out)
-  real = aliases.resolve(aliases.decode(folder.read(aliases.file_name)), names)
+  targets = aliases.decode(folder.read(aliases.file_name))
+  real = aliases.resolve(targets, names) else fail NotFound { path }
   if folder.stat(real) is none { fail NotFound { path } }
   io.write_stdout(system.raw_name_bytes("{report.shown(real)}\n"))
 }

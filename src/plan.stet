@@ -2,7 +2,7 @@
 part proofs/plan, proofs/savings
 
 import big { Nat }
-import ./aliases { Alias, looked_up, line_bytes, redirected, table_bytes }
+import ./aliases { Alias, looked_up, line_bytes, line_for, redirected, stepped, table_bytes }
 import ./choice { Candidate, count_at, saving_at, total_saving }
 import ./expansion
 import ./layout { Layout, Place, has_kept, is_marked, lay_out }
@@ -36,9 +36,14 @@ spec fn Plan.copied_at(self, tree: Tree, path: [u8]) -> Int? {
   tree.child(try @copied_at(tree, parent_path(path)), last_name(path))
 }
 
+// The node that the app gets for these names, through the table.
+pub spec fn Plan.finds(self, tree: Tree, names: [Text]) -> Int? {
+  @node_at(tree, try looked_up(@table, names))
+}
+
 pub spec fn Plan.loses_no_path(self, tree: Tree) -> Bool {
   every names: List<Text> {
-    if tree.reaches(top, names) is some(node) { @node_at(tree, looked_up(@table, names)) == node }
+    if tree.reaches(top, names) is some(node) { @finds(tree, names) == node }
   }
 }
 
@@ -46,12 +51,12 @@ pub spec fn Plan.loses_no_path(self, tree: Tree) -> Bool {
 pub proof fn resolve_loses_no_path(
   plan: Plan,
   tree: Tree,
-  targets: Map<Text, Text>,
+  targets: Map<Text, Text?>,
   names: List<Text>,
 ) {
   require plan.loses_no_path(tree) and aliases.has_same_lines(targets, plan.table)
   claim if tree.reaches(top, names) is some(node) {
-    plan.node_at(tree, aliases.resolve(targets, names)) == node
+    aliases.resolve(targets, names) is some(path) and plan.node_at(tree, path) == node
   }
 }
 
@@ -290,9 +295,7 @@ fn assemble(tree: Tree, sizes: [Totals?], layout: Layout, is_aliased: [Bool]) ->
 
   plan = Plan { items, table, size }
   prove every names: List<Text> {
-    if tree.reaches(top, names) is some(node) {
-      plan.node_at(tree, looked_up(plan.table, names)) == node
-    }
+    if tree.reaches(top, names) is some(node) { plan.finds(tree, names) == node }
   } by {
     finds_same(plan, tree, layout, is_aliased, names)
   }

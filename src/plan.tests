@@ -46,7 +46,7 @@ fn check_plan(tree: Tree, plan: Plan) {
   output = carry_out(tree, plan)
   targets = aliases.decode(aliases.encode(plan.table))
   for (names, node) in short_paths(tree) {
-    expect output.get(aliases.resolve(targets, names)) == node
+    expect aliases.resolve(targets, names) is some(path) and output.get(path) == node
   }
 
   var bytes = u64(aliases.encode(plan.table).size), files: u64 = 1, folders: u64 = 0

@@ -1,7 +1,7 @@
 // Words what the program found and decided.
 import big { Nat }
 import printf
-import ./aliases
+import ./aliases { Alias }
 import ./expansion
 import ./plan { Plan, Refusal }
 import ./source { Source }
@@ -47,11 +47,23 @@ pub fn findings(source: Source, full_size: Totals?) -> Text {
   report + line("full expansion: {full_size.map(describe) else "never ends"}")
 }
 
+fn explain(alias: Alias) -> Text {
+  target = alias.target else return "absent: {alias.path}"
+  if alias.path.strip_suffix("/") is some(folder) {
+    return "fallback: {shown(folder)} -> {shown(target)}"
+  }
+
+  if target == alias.path { "own: {alias.path}" } else { "alias: {alias.path} -> {shown(target)}" }
+}
+
+expect explain(Alias { path: "hi/h", target: none }) == "absent: hi/h"
+expect explain(Alias { path: "hi/g", target: "hi/g" }) == "own: hi/g"
+expect explain(Alias { path: "/", target: "shared" }) == "fallback: . -> shared"
+expect explain(Alias { path: "hi/", target: "" }) == "fallback: hi -> ."
+
 pub fn decisions(plan: Plan) -> Text {
   var report = ""
-  for alias in plan.table {
-    report += line("alias: {alias.path} -> {shown(alias.target)}")
-  }
+  for alias in plan.table { report += line(explain(alias)) }
 
   report + line("output: {describe(plan.size)}, {plan.table.size} aliased")
 }

@@ -71,8 +71,8 @@ spec fn is_stop(layout: Layout, is_aliased: [Bool], id: Int, path: [u8], node: I
 proof fn finds_same(plan: Plan, tree: Tree, layout: Layout, is_aliased: [Bool], names: [Text]) {
   require is_plan_for(plan, tree, layout, is_aliased)
   claim if tree.reaches(top, names) is some(node) {
-    path = looked_up(plan.table, names)
-    plan.node_at(tree, path) == node
+    looked_up(plan.table, names) is some(path)
+      and plan.node_at(tree, path) == node
       and (is_in_copy(plan, tree, layout, path, node)
         or any id in 0..layout.places.size { is_stop(layout, is_aliased, id, path, node) })
   }
@@ -89,7 +89,8 @@ proof fn finds_same(plan: Plan, tree: Tree, layout: Layout, is_aliased: [Bool], 
   last_step(tree, top, [], names)
   folder = tree.reaches(top, before) else return
   node = tree.child(folder, name) else return
-  path = looked_up(plan.table, before)
+  path = looked_up(plan.table, before) else return
+  no_fallback(plan, tree, layout, is_aliased, path)
   if is_in_copy(plan, tree, layout, path, folder) {
     step_in_copy(plan, tree, layout, is_aliased, path, folder, name)
     return
@@ -108,8 +109,16 @@ proof fn finds_same(plan: Plan, tree: Tree, layout: Layout, is_aliased: [Bool], 
   home = layout.homes[node] else return
   next = if is_aliased[child] { home } else { child }
   prove layout.places[child].path == joined(path, name) and layout.places[child].node == node
-  prove redirected(plan.table, joined(path, name)) == layout.places[next].path
-  prove is_stop(layout, is_aliased, next, looked_up(plan.table, names), node)
+  prove redirected(plan.table, joined(path, name)) == some(layout.places[next].path.bytes)
+  prove is_stop(layout, is_aliased, next, layout.places[next].path, node)
+}
+
+// No name is empty, so no place's path ends with a slash.
+proof fn no_fallback(plan: Plan, tree: Tree, layout: Layout, is_aliased: [Bool], folder: [u8]) {
+  require is_plan_for(plan, tree, layout, is_aliased)
+  claim line_for(plan.table, folder + ['/']) is none
+
+  prove tree.node_at(folder + ['/']) is none
 }
 
 // An entry of a full copy has no place, so it has neither an item nor an alias of its own.
