@@ -132,7 +132,8 @@ pub fn loops(tree: Tree) -> List<Loop> {
   found
 }
 
-fn innermost_first(tree: Tree) -> List<u32> {
+// A folder that ends comes after all that's in it.
+pub fn innermost_first(tree: Tree) -> List<u32> {
   // allow(slow-guard): the check is one pass over the nodes, as the search is.
   as_graph(tree).postorder(List.filled_by(tree.nodes.size, node => node))
 }

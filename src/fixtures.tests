@@ -2,6 +2,7 @@
 import file_details
 import io
 import system
+import ./totals { Totals }
 import ./tree { Entry, Node, Tree }
 
 // Makes a tree in the folder app. Each line is "folder/", "link -> target" or "file = contents".
@@ -66,4 +67,100 @@ pub fn doubling_chain(levels: Size, bytes: u64) -> Tree {
 
   nodes.push(:file(bytes))
   Tree { nodes }
+}
+
+// A recipe for a tree whose folders are much alike. It has few names, so that they often meet.
+pub data Mimicry { steps: List<Edit> }
+
+pub type Edit =
+  | file(parent: u8, name: u8, size: u8)
+  | folder(parent: u8, name: u8)
+  | link(parent: u8, name: u8, to: u8)
+  | remove_link(parent: u8, name: u8)
+  // A new folder with a link to each entry of another. A deep one makes new folders inside too.
+  | mimic(parent: u8, name: u8, original: u8, is_deep: Bool)
+
+// "a-" sorts between "a" and "a/", and a quote takes two bytes in the table.
+pub const few_names: List<Str> = ["a", "a-", "b", "c", "d", "q\"", "a-rather-long-name-for-a-file"]
+const few_sizes: List<u64> = [0, 10, 30, 100, 100, 300, 1000]
+
+type Sketch { children: List<Map<Text, Entry>>, file_sizes: Map<Int, u64>, folders: List<Size> }
+
+// It starts with five files in the folder c, so that there's something to mimic.
+pub fn Mimicry.tree(self) -> Tree {
+  var sketch = Sketch { children: [Map()], file_sizes: Map(), folders: [0] }
+  sketch.apply(:folder(0, 3))
+  for name in 0..5 { sketch.apply(:file(1, u8(name), u8(name + 2))) }
+  for step in @steps.first_items(20) { sketch.apply(step) }
+
+  Tree {
+    nodes: List.filled_by(sketch.children.size, node => {
+      if sketch.file_sizes.get(node) is some(bytes) { return Node.file(bytes) }
+      :folder(sketch.children[node].values().sorted_by(entry => entry.name[..]))
+    }),
+  }
+}
+
+fn Sketch.apply(edit self, step: Edit) {
+  (:file(parent, pick, _)
+    | :folder(parent, pick)
+    | :link(parent, pick, _)
+    | :remove_link(parent, pick)
+    | :mimic(parent, pick, _, _)) = step
+  folder = @folders[Int(parent) % @folders.size]
+  name = few_names[Int(pick) % few_names.size]
+  if @children[folder].get(name) is some(entry) and not entry.is_link { return }
+
+  match step {
+    :file(_, _, size) => {
+      node = @add(folder, name)
+      @file_sizes[node] = few_sizes[Int(size) % few_sizes.size]
+    }
+    :folder(_, _) => _ = @add_folder(folder, name)
+    :link(_, _, to) => @link(folder, name, @children.size - 1 - Int(to) % @children.size)
+    :remove_link(_, _) => @children[folder].swap_remove(name)
+    :mimic(_, _, original, is_deep) =>
+      @mimic(folder, name, @folders[(Int(original) + 1) % @folders.size], is_deep)
+  }
+}
+
+fn Sketch.mimic(edit self, parent: Size, name: Str, original: Size, is_deep: Bool) {
+  entries = @children[original].values()
+  folder = @add_folder(parent, name)
+  for entry in entries {
+    if is_deep and @folders.has(entry.node) {
+      @mimic(folder, entry.name, entry.node, false)
+    } else {
+      @link(folder, entry.name, entry.node)
+    }
+  }
+}
+
+fn Sketch.link(edit self, folder: Size, name: Str, node: Size) {
+  @children[folder][name] = Entry { name, node, is_link: true }
+}
+
+fn Sketch.add(edit self, folder: Size, name: Str) -> Size {
+  node = @children.size
+  @children.push(Map())
+  @children[folder][name] = Entry { name, node }
+  node
+}
+
+fn Sketch.add_folder(edit self, parent: Size, name: Str) -> Size {
+  node = @add(parent, name)
+  @folders.push(node)
+  node
+}
+
+// The ticket's words for matching, as plainly as they can be written.
+pub fn do_match(tree: Tree, sizes: [Totals?], a: Size, b: Size) -> Bool {
+  if a == b { return true }
+  (:folder(ones), :folder(others)) = (tree.nodes[a], tree.nodes[b]) else return false
+  sizes[a] is not none
+    and sizes[b] is not none
+    and ones.size == others.size
+    and every at, one in ones {
+      one.name == others[at].name and do_match(tree, sizes, one.node, others[at].node)
+    }
 }
