@@ -89,6 +89,17 @@ pub fn Layout.home(self, id: Size) -> Size {
   @homes[@places[id].node] else panic("lay_out gives every place's node a home")
 }
 
+// The places of a kept folder's entries, in the order of their names.
+pub fn Layout.children(self, tree: Tree, id: Size) -> List<Size> {
+  first = @places[id].first_child else return []
+  List.filled_by(tree.nodes[@places[id].node].entries().size, index => Size(first + index))
+}
+
+// A place's position among its folder's entries. The top has none.
+pub fn Layout.position(self, id: Size) -> Size {
+  id - (@places[@places[id].parent].first_child else panic("a place's folder is kept"))
+}
+
 fn Layout.mark_startup(edit self, tree: Tree, names: List<Text>, startup: Startup) {
   proved require @mirrors(tree) and marks_no_more(@places, startup)
   proved require startup.has(names) and tree.reaches(top, names) is not none
