@@ -285,15 +285,7 @@ fn assemble(tree: Tree, sizes: [Totals?], layout: Layout, is_aliased: [Bool]) ->
   claim if tree.node_at(aliases.file_name) is none { result.writes_each_path_once(tree) }
 
   items = items_for(tree, layout, is_aliased)
-  table = table_for(tree, layout, is_aliased)
-  var size = Totals.new(u64(aliases.encode(table).size), files: 1)
-  for index, item in items {
-    invariant Plan { items: items[..index], table, size }.adds_up(tree, sizes)
-
-    size = size.plus(item.size(tree, sizes))
-  }
-
-  plan = Plan { items, table, size }
+  plan = with_size(tree, sizes, items, table_for(tree, layout, is_aliased))
   prove every names: List<Text> {
     if tree.reaches(top, names) is some(node) { plan.finds(tree, names) == node }
   } by {
@@ -307,6 +299,26 @@ fn assemble(tree: Tree, sizes: [Totals?], layout: Layout, is_aliased: [Bool]) ->
   }
 
   plan
+}
+
+// Predicts the size of an output with these items and this table.
+pub fn with_size(
+  tree: Tree,
+  sizes: [Totals?],
+  take items: List<Item>,
+  take table: List<Alias>,
+) -> Plan {
+  require items.all(item => not item.is_whole or sizes.get(item.node) is some(some(_)))
+  claim result.items == items and result.table == table and result.adds_up(tree, sizes)
+
+  var size = Totals.new(u64(aliases.encode(table).size), files: 1)
+  for index, item in items {
+    invariant Plan { items: items[..index], table, size }.adds_up(tree, sizes)
+
+    size = size.plus(item.size(tree, sizes))
+  }
+
+  Plan { items, table, size }
 }
 
 fn items_for(tree: Tree, layout: Layout, is_aliased: [Bool]) -> List<Item> {
