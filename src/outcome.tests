@@ -1,9 +1,10 @@
 // Carries out a plan by hand, and compares the outcome with the source.
-import ./aliases
+import ./aliases { Alias }
 import ./expansion
+import ./fixtures { do_match }
 import ./plan { Item, Plan }
 import ./totals { Totals }
-import ./tree { Tree }
+import ./tree { Tree, parse_path }
 
 pub fn bytes_of(plan: Plan) -> u64 {
   plan.size.bytes.to_u64() else panic("the tests' plans are small")
@@ -48,6 +49,10 @@ pub fn check_plan(tree: Tree, plan: Plan) {
     expect aliases.resolve(targets, names) is some(path) and output.get(path) == node
   }
 
+  expect plan.size == size_on_disk(tree, plan, output)
+}
+
+fn size_on_disk(tree: Tree, plan: Plan, output: Map<Text, Size>) -> Totals {
   var bytes = u64(aliases.encode(plan.table).size), files: u64 = 1, folders: u64 = 0
   for _, node in output {
     match tree.nodes[node] {
@@ -56,7 +61,7 @@ pub fn check_plan(tree: Tree, plan: Plan) {
     }
   }
 
-  expect plan.size == Totals.new(bytes, files, folders)
+  Totals.new(bytes, files, folders)
 }
 
 // Picks some of the paths that don't lead to a loop.
@@ -78,4 +83,62 @@ pub fn needed_at_startup(tree: Tree, startup: [List<Text>]) -> Map<Text, Size> {
   }
 
   needed
+}
+
+// One step of the ticket's lookup, written from its words.
+fn next_path(table: Map<Text, Text?>, real: Str, name: Str) -> Text? {
+  var step = join(real, name)
+  if not table.has(step) and table.has("{real}/") { step = join(try table["{real}/"], name) }
+  if table.has(step) { table[step] } else { step }
+}
+
+pub fn join(folder: Str, name: Str) -> Text {
+  if folder == "" { name } else { "{folder}/{name}" }
+}
+
+// Tries every name in every folder that a lookup can get to, however long the path to it is, and in
+// those that it falls back on. Returns the real paths that it got to.
+pub fn look_up_everything(tree: Tree, table: [Alias], output: Map<Text, Size>) -> Set<Text> {
+  sizes = expansion.full_sizes(tree)
+  targets = aliases.decode(aliases.encode(table))
+  names = Set.of(tree.nodes.flat_map(node => node.entries().map(entry => entry.name)))
+  var seen = Set<(Text, Size)>(), waiting: List<(Text, Size)> = [("", 0)]
+  while waiting.pop() is some((real, node)) {
+    if not seen.add((real, node)) { continue }
+    expect output.get(real) is some(written) and do_match(tree, sizes, written, node)
+    if targets.get("{real}/") is some(some(other)) { waiting.push((other, output[other])) }
+    for name in names {
+      next = next_path(targets, real, name)
+      if tree.nodes[node].entries().first_where(entry => entry.name == name) is some(entry) {
+        waiting.push((next else panic("{real} has lost {name}"), entry.node))
+      } else if next is some(path) {
+        expect not output.has(path)
+      }
+    }
+  }
+
+  Set.of(seen.map(((real, _)) => real))
+}
+
+// The three things that must hold of any plan, and that nothing is written without a need.
+pub fn check_outcome(tree: Tree, plan: Plan, startup: [List<Text>]) {
+  output = carry_out(tree, plan)
+  expect plan.size == size_on_disk(tree, plan, output)
+  expect plan.table.map(alias => alias.path).is_sorted()
+  expect Set.of(plan.table.map(alias => alias.path)).size == plan.table.size
+
+  var needed = look_up_everything(tree, plan.table, output)
+  for path, node in needed_at_startup(tree, startup) {
+    expect output.get(path) == node
+    needed.add(path)
+  }
+
+  for path, node in output {
+    expect tree.follow(parse_path(path)) == node
+    expect needed.any(other => is_within(other, path))
+  }
+}
+
+pub fn is_within(path: Str, folder: Str) -> Bool {
+  path == folder or path.starts_with(join(folder, ""))
 }
