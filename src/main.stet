@@ -8,6 +8,7 @@ import settings
 import sockets
 import system
 import ./aliases
+import ./compact
 import ./expansion
 import ./output
 import ./plan { Plan }
@@ -40,6 +41,7 @@ data Options {
   limit: Limit?,            // the most bytes that the copy may have, such as 40MB or 38MiB
   startup: cli.File?,       // a list of the paths that have to be real, one on each line
   outside: List<cli.File>,  // another folder that links may lead into
+  fallbacks: Bool,          // also alias matching folders, and let a folder fall back on another
 }
 
 Command is cli.Cli
@@ -91,7 +93,12 @@ fn predict(found: Source, options: Options) -> Plan {
 
   sizes = expansion.full_sizes(found.tree)
   io.write_stdout(report.findings(found, sizes[top]))
-  chosen = plan.make_plan(found.tree, sizes, request)
+  chosen = if options.fallbacks {
+    compact.make_plan(found.tree, sizes, request)
+  } else {
+    plan.make_plan(found.tree, sizes, request)
+  }
+
   io.write_stdout(report.decisions(chosen))
   chosen
 }

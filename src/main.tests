@@ -229,6 +229,113 @@ test "aliases point to the language that needs the most of a folder at startup" 
   })
 }
 
+// The ticket's example. ta links to each shared file, and hi has its own g and no h.
+fn languages() -> List<Text> {
+  var lines: List<Text> = ["hi/g = {"G".repeat(1000)}"]
+  for name in ["a", "b", "c", "d", "e", "f", "g", "h"] {
+    lines.append(["shared/{name} = {name.repeat(1000)}", "ta/{name} -> ../shared/{name}"])
+    if name < "g" { lines.push("hi/{name} -> ../shared/{name}") }
+  }
+
+  lines
+}
+
+test "a language falls back on the shared folder, and one that matches it is aliased"
+    with scenarios {
+  with_source(languages().map(line => line[..]), () => {
+    expect run_command("plan app --limit 9100").exit_code == 1
+    stdout = """
+      source: 9 files, 4 folders, 9000 bytes, 14 links
+      full expansion: 23 files, 4 folders, 23000 bytes
+      fallback: hi -> shared
+      own: hi/g
+      absent: hi/h
+      alias: ta -> shared
+      output: 10 files, 3 folders, 9066 bytes, 4 aliased
+
+      """
+    expect run_command("plan app --limit 9100 --fallbacks") == CommandResult { stdout }
+    expect run_command("write app out --limit 9100 --fallbacks") == CommandResult { stdout }
+    expect read_file("out/aliases.json")
+      == "\{\n\"hi/\": \"shared\",\n\"hi/g\": \"hi/g\",\n\"hi/h\": null,\n\"ta\": \"shared\"\n}\n"
+    expect run_command("find out hi/h").exit_code == 1
+    expect run_command("find out ta/h").stdout == "shared/h\n"
+  })
+}
+
+test "a folder falls back only as far as the limit needs" with scenarios {
+  with_source(languages().map(line => line[..]), () => {
+    expect decisions("--fallbacks --limit 23003")
+      == ["output: 24 files, 4 folders, 23003 bytes, 0 aliased"]
+    expect decisions("--fallbacks --limit 15100")
+      == ["alias: ta -> shared", "output: 16 files, 3 folders, 15019 bytes, 1 aliased"]
+    expect decisions("--fallbacks --limit 14100") == [
+      "alias: hi/a -> shared/a",
+      "alias: ta -> shared",
+      "output: 15 files, 3 folders, 14039 bytes, 2 aliased",
+    ]
+    expect run_command("plan app --fallbacks --limit 9065").stderr
+      == "plaincopy: it can't fit: the smallest output has 9066 bytes\n"
+  })
+}
+
+test "with fallbacks, startup paths are real, and are what lines point to" with scenarios {
+  with_source(languages().map(line => line[..]), () => {
+    write_file("list", "ta/a\nhi/a")
+    expect decisions("--fallbacks --startup list --limit 10100") == [
+      "fallback: hi -> ta",
+      "own: hi/g",
+      "absent: hi/h",
+      "alias: shared -> ta",
+      "output: 11 files, 3 folders, 10062 bytes, 4 aliased",
+    ]
+  })
+}
+
+test "the top folder can fall back" with scenarios {
+  lines = ["a", "b", "c"].flat_map(name => {
+    ["shared/{name} = {name.repeat(100)}", "{name} -> shared/{name}"].map(line => line)
+  })
+
+  with_source(lines.map(line => line[..]), () => {
+    expect decisions("--fallbacks --limit 400") == [
+      "fallback: . -> shared",
+      "own: shared",
+      "output: 4 files, 2 folders, 338 bytes, 2 aliased",
+    ]
+  })
+}
+
+test "with no limit, fallbacks change nothing" with scenarios {
+  with_source(shop + ["shared/a -> ..", "shared/b -> ..", "hi/logo -> ../shared/logo"], () => {
+    expect run_command("plan app --fallbacks") == run_command("plan app")
+  })
+}
+
+test "folders don't match just because their files have the same bytes" with scenarios {
+  lines = ["hi/a = {"x".repeat(100)}", "ta/a = {"x".repeat(100)}"]
+  with_source(lines.map(line => line[..]), () => {
+    stdout = "source: 2 files, 3 folders, 200 bytes, 0 links\n"
+      + "full expansion: 2 files, 3 folders, 200 bytes\n"
+    stderr = "plaincopy: it can't fit: the smallest output has 203 bytes\n"
+    expect run_command("plan app --fallbacks --limit 202")
+      == CommandResult { exit_code: 1, stdout, stderr }
+    expect run_command("write app out --fallbacks --limit 203")
+      == CommandResult { stdout: stdout + "output: 3 files, 3 folders, 203 bytes, 0 aliased\n" }
+  })
+}
+
+test "a copy of a matching folder keeps its own mode" with scenarios {
+  with_source(languages().map(line => line[..]), () => {
+    main_host().run_function(() => file_details.chmod("app/ta", 0o700))
+    expect run_command("write app out --fallbacks --limit 1MB").exit_code == 0
+    main_host().run_function(() => {
+      expect file_details.metadata("out/ta", follow: false)?.mode == 0o700
+      expect file_details.metadata("out/shared", follow: false)?.mode == 0o755
+    })
+  })
+}
+
 test "a startup path that can't be made real is refused" with scenarios {
   with_source(shop, () => {
     for (path, exit_code, message) in [

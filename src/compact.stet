@@ -1,0 +1,70 @@
+// Makes the plan for `--fallbacks`, which may also alias matching folders and let folders fall
+// back.
+import big { Nat }
+import ./draft { Cost, Draft }
+import ./expansion
+import ./layout { lay_out }
+import ./matching
+import ./plan { Plan, Refusal, Request }
+import ./search
+import ./totals { Totals }
+import ./tree { Tree }
+
+pub fn make_plan(tree: Tree, sizes: [Totals?], request: Request) -> Plan {
+  proved require expansion.are_full_sizes(sizes, tree)
+
+  limit = request.limit else return plan.make_plan(tree, sizes, request)
+  kinds = matching.kinds_of(tree, sizes)
+  best = best_draft(tree, sizes, kinds, request.startup, limit)
+  chosen = plan.with_size(tree, sizes, best.items(tree), best.table(tree))
+  if chosen.size.bytes.compare(limit) > 0 { fail Refusal.over_limit(chosen.size.bytes) }
+  chosen
+}
+
+fn best_draft(
+  tree: Tree,
+  sizes: [Totals?],
+  kinds: [Size],
+  startup: [List<Text>],
+  limit: Nat,
+) -> Draft {
+  merged = matching.merged(tree, kinds)
+  smallest = closest_plan(merged, startup, Nat.zero())
+  var best = search.improved(draft_of(tree, sizes, kinds, merged, startup, smallest), limit)
+
+  // That can miss a short table of aliases alone. And merging moves some targets, so even the plan
+  // without the option can be better. Each is improved in turn, if it's ahead.
+  for is_merged in [true, false] {
+    form = if is_merged { merged } else { tree }
+    rival = closest_plan(form, startup, limit)
+    if search.is_better(cost_of(rival), best.cost, limit) {
+      best = search.improved(draft_of(tree, sizes, kinds, form, startup, rival), limit)
+    }
+  }
+
+  best
+}
+
+// The plan with the fewest aliases that meets the limit, or else the smallest.
+fn closest_plan(tree: Tree, startup: [List<Text>], limit: Nat) -> Plan {
+  sizes = expansion.full_sizes(tree)
+  plan.make_plan(tree, sizes, Request { limit, startup }) catch Refusal.over_limit(smallest) {
+    plan.make_plan(tree, sizes, Request { limit: smallest, startup })
+  }
+}
+
+fn draft_of(
+  tree: Tree,
+  sizes: [Totals?],
+  kinds: [Size],
+  form: Tree,
+  startup: [List<Text>],
+  start: Plan,
+) -> Draft {
+  Draft.new(tree, sizes, kinds, lay_out(form, sizes, startup), start.table)
+}
+
+fn cost_of(plain: Plan) -> Cost {
+  lines = plain.table.size
+  Cost { file_bytes: plain.size.bytes, table_bytes: 0, lines, fallbacks: 0, aliases: lines }
+}
