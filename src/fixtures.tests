@@ -1,6 +1,7 @@
 // Sets up sources for the tests.
 import file_details
 import io
+import random { Rng }
 import system
 import ./totals { Totals }
 import ./tree { Entry, Node, Tree }
@@ -85,6 +86,22 @@ pub const few_names: List<Str> = ["a", "a-", "b", "c", "d", "q\"", "a-rather-lon
 const few_sizes: List<u64> = [0, 10, 30, 100, 100, 300, 1000]
 
 type Sketch { children: List<Map<Text, Entry>>, file_sizes: Map<Int, u64>, folders: List<Size> }
+
+pub fn Mimicry.drawn(edit rng: Rng) -> Mimicry {
+  var steps = List<Edit>()
+  for _ in 0..rng.between(5, 20) {
+    [parent, name, other, kind] = rng.bytes(4) else panic("there are four")
+    steps.push(match kind % 10 {
+      0 | 1 => :file(parent, name, other)
+      2 => :folder(parent, name)
+      3 | 4 | 5 => :link(parent, name, other)
+      6 => :remove_link(parent, name)
+      else => :mimic(parent, name, other, kind % 20 < 10)
+    })
+  }
+
+  Mimicry { steps }
+}
 
 // It starts with five files in the folder c, so that there's something to mimic.
 pub fn Mimicry.tree(self) -> Tree {

@@ -86,7 +86,7 @@ pub fn needed_at_startup(tree: Tree, startup: [List<Text>]) -> Map<Text, Size> {
 }
 
 // One step of the ticket's lookup, written from its words.
-fn next_path(table: Map<Text, Text?>, real: Str, name: Str) -> Text? {
+pub fn next_path(table: Map<Text, Text?>, real: Str, name: Str) -> Text? {
   var step = join(real, name)
   if not table.has(step) and table.has("{real}/") { step = join(try table["{real}/"], name) }
   if table.has(step) { table[step] } else { step }
