@@ -49,6 +49,25 @@ def make_source(rng):
         targets.append(path)
 
 
+def add_languages(rng):
+    """Adds folders that link singly to most of what another has, and have a few files of their own."""
+    for number in range(rng.randrange(1, 4)):
+        original = rng.choice(sorted(folder for folder, _, _ in os.walk(b"app")))
+        for name in rng.sample(NAMES, 5):
+            if not os.path.lexists(original + b"/" + name):
+                with open(original + b"/" + name, "wb") as file:
+                    file.write(rng.randbytes(1000))
+        names, language = sorted(os.listdir(original)), b"app/language%d" % number
+        os.mkdir(language)
+        for name in names:
+            kind = rng.choices(["link", "own", "withheld"], [12, 1, 1])[0]
+            if kind == "link":
+                os.symlink(os.path.abspath(original + b"/" + name), language + b"/" + name)
+            elif kind == "own":
+                with open(language + b"/" + name, "wb") as file:
+                    file.write(rng.randbytes(300))
+
+
 def source_paths():
     """The shortest paths that reach a file or a folder, through any links."""
     paths = [b""]
@@ -72,8 +91,12 @@ def raw(text):
 def look_up(table, path):
     real = b""
     for name in path.split(b"/"):
-        real = os.path.join(real, name)
-        real = table.get(real, real)
+        step = os.path.join(real, name)
+        if step not in table and real + b"/" in table:
+            step = os.path.join(table[real + b"/"], name)
+        real = table.get(step, step)
+        if real is None:
+            return None
     return b"out/" + real
 
 
@@ -90,9 +113,9 @@ def measure_output():
     return files, folders, size
 
 
-def write_and_check(paths, startup, limit=None):
+def write_and_check(paths, startup, flags, limit=None):
     """Returns the output's bytes."""
-    options = ["--startup", "list"] + ([] if limit is None else ["--limit", str(limit)])
+    options = ["--startup", "list", *flags] + ([] if limit is None else ["--limit", str(limit)])
     predicted, written = run("plan", "app", *options), run("write", "app", "out", *options)
     assert written.returncode == 0 and written.stdout == predicted.stdout, written
     counts = re.search(rb"^output: (\d+) files?, (\d+) folders?, (\d+) bytes", predicted.stdout, re.M)
@@ -100,10 +123,18 @@ def write_and_check(paths, startup, limit=None):
     assert (files, folders, size) == tuple(map(int, counts.groups()))
     assert limit is None or size <= limit
 
-    table = {raw(path): raw(target) for path, target in json.loads(read("out/aliases.json")).items()}
+    table = {raw(path): None if target is None else raw(target)
+             for path, target in json.loads(read("out/aliases.json")).items()}
+    assert flags or all(target is not None and not path.endswith(b"/") for path, target in table.items())
     for path in paths:
         if os.path.isdir(b"app/" + path):
             assert os.path.isdir(look_up(table, path)), path
+            # The kernel follows only 40 links in one path, so it's asked from the folder itself.
+            folder = os.path.realpath(b"app/" + path)
+            for name in NAMES:
+                if not os.path.isdir(folder + b"/" + name) and not os.path.isfile(folder + b"/" + name):
+                    real = look_up(table, os.path.join(path, name))
+                    assert real is None or not os.path.lexists(real), (path, name)
         else:
             assert read(look_up(table, path)) == read(b"app/" + path), path
     for path in startup:
@@ -112,20 +143,26 @@ def write_and_check(paths, startup, limit=None):
     return size
 
 
-for seed in range(int(os.environ.get("ROUNDS", 60))):
-    print("seed", seed)
-    rng = random.Random(seed)
-    make_source(rng)
+def check_source(rng, *flags):
     paths = source_paths()
     startup = [path for path in paths if os.path.isfile(b"app/" + path) and b"\n" not in path]
     startup = rng.sample(startup, min(len(startup), rng.randrange(4)))
     with open("list", "wb") as file:
         file.writelines(b"./" + path + b"\n" for path in startup)
 
-    refusal = run("write", "app", "out", "--startup", "list", "--limit", "0")
+    refusal = run("write", "app", "out", "--startup", "list", "--limit", "0", *flags)
     assert refusal.returncode == 1 and not os.path.lexists("out"), refusal
     smallest = int(re.search(rb"has (\d+) bytes", refusal.stderr)[1])
-    largest = write_and_check(paths, startup)
-    assert write_and_check(paths, startup, smallest) == smallest
-    write_and_check(paths, startup, rng.randint(smallest, largest))
+    largest = write_and_check(paths, startup, flags)
+    assert write_and_check(paths, startup, flags, smallest) == smallest
+    write_and_check(paths, startup, flags, rng.randint(smallest, largest))
+
+
+for seed in range(int(os.environ.get("ROUNDS", 60))):
+    print("seed", seed)
+    rng = random.Random(seed)
+    make_source(rng)
+    check_source(rng)
+    add_languages(rng)
+    check_source(rng, "--fallbacks")
     shutil.rmtree("app")

@@ -1,0 +1,74 @@
+#!/usr/bin/env python3
+"""The ticket's shop: languages that link singly to the pictures in six folders, and replace 20."""
+import json
+import os
+import random
+import resource
+import subprocess
+
+PICTURES = int(os.environ.get("PICTURES", 3000))
+LANGUAGES = [f"language{number}" for number in range(int(os.environ.get("LANGUAGES", 8)))]
+LIMIT = PICTURES * 10_000
+NAMES = [f"aisle{number % 6}/picture{number}.webp" for number in range(PICTURES)]
+rng = random.Random(1)
+
+
+def make_picture(path):
+    with open(f"app/{path}", "w") as file:
+        file.write(path.ljust(rng.randrange(6000, 11000)))
+
+
+def read(path):
+    with open(path) as file:
+        return file.read()
+
+
+def run(*arguments):
+    """Returns the report, and the processor's time, which other work hardly changes."""
+    before = resource.getrusage(resource.RUSAGE_CHILDREN)
+    command = [os.environ["PROGRAM"], *arguments, "--limit", str(LIMIT)]
+    report = subprocess.run(command, check=True, stdout=subprocess.PIPE, text=True).stdout
+    after = resource.getrusage(resource.RUSAGE_CHILDREN)
+    return report, after.ru_utime + after.ru_stime - before.ru_utime - before.ru_stime
+
+
+def look_up(table, path):
+    real = ""
+    for name in path.split("/"):
+        step = os.path.join(real, name)
+        if step not in table and real + "/" in table:
+            step = os.path.join(table[real + "/"], name)
+        real = table.get(step, step)
+    return f"out/{real}"
+
+
+for folder in ["shared", *LANGUAGES]:
+    for number in range(6):
+        os.makedirs(f"app/{folder}/aisle{number}")
+for name in NAMES:
+    make_picture(f"shared/{name}")
+for language in LANGUAGES:
+    replaced = set(rng.sample(NAMES, 20))
+    for name in NAMES:
+        if name in replaced:
+            make_picture(f"{language}/{name}")
+        else:
+            os.symlink(f"../../shared/{name}", f"app/{language}/{name}")
+
+plain = min(run("plan", "app")[1] for _ in range(3))
+with_option = min(run("plan", "app", "--fallbacks")[1] for _ in range(3))
+print(f"planning takes {plain:.2f} s, and {with_option:.2f} s with --fallbacks")
+assert with_option <= 2 * plain
+
+# A line for each aisle and each replacement is enough. For eight languages, that's 208.
+report, _ = run("write", "app", "out", "--fallbacks")
+table = json.loads(read("out/aliases.json"))
+assert len(table) <= len(LANGUAGES) * (6 + 20)
+
+walk = list(os.walk("out"))
+sizes = [os.path.getsize(f"{folder}/{name}") for folder, _, names in walk for name in names]
+counts = f"{len(sizes)} files, {len(walk)} folders, {sum(sizes)} bytes, {len(table)} aliased"
+assert report.endswith(f"output: {counts}\n") and sum(sizes) <= LIMIT
+for folder in ["shared", *LANGUAGES]:
+    for name in NAMES:
+        assert read(look_up(table, f"{folder}/{name}")) == read(f"app/{folder}/{name}")
