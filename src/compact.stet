@@ -1,6 +1,7 @@
 // Makes the plan for `--fallbacks`, which may also alias matching folders and let folders fall
 // back.
 import big { Nat }
+import ./audit
 import ./draft { Cost, Draft }
 import ./expansion
 import ./layout { lay_out }
@@ -12,12 +13,26 @@ import ./tree { Tree }
 
 pub fn make_plan(tree: Tree, sizes: [Totals?], request: Request) -> Plan {
   proved require expansion.are_full_sizes(sizes, tree)
+  claim if succeeds { result.gives_same_files(tree) and result.gains_no_path(tree) }
+  claim if succeeds {
+    result.adds_up(tree, sizes) and result.writes_each_path_once(tree)
+  }
+
+  claim if succeeds {
+    every names in request.startup { result.has_real(tree, names) }
+  }
+
+  claim if succeeds { request.allows(result.size.bytes.value()) }
 
   limit = request.limit else return plan.make_plan(tree, sizes, request)
   kinds = matching.kinds_of(tree, sizes)
   best = best_draft(tree, sizes, kinds, request.startup, limit)
   chosen = plan.with_size(tree, sizes, best.items(tree), best.table(tree))
   if chosen.size.bytes.compare(limit) > 0 { fail Refusal.over_limit(chosen.size.bytes) }
+  if not audit.passes(chosen, tree, request.startup, best.evidence(kinds)) {
+    panic("the plan differs from the source")
+  }
+
   chosen
 }
 

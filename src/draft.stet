@@ -5,6 +5,7 @@
 // what has a visit costs anything, apart from the startup paths.
 import big { Nat }
 import ./aliases { Alias }
+import ./audit { Evidence }
 import ./fallback { Fallback }
 import ./layout { Layout }
 import ./plan { Item }
@@ -269,6 +270,16 @@ pub fn Draft.items(self, tree: Tree) -> List<Item> {
   }
 
   items
+}
+
+pub fn Draft.evidence(self, kinds: [Size]) -> Evidence {
+  var evidence = Evidence { kinds, visited: Set(), startup: Set() }
+  for id, place in @layout.places {
+    if @visits[id] > 0 { evidence.visited.add(place.path) }
+    if place.is_startup { evidence.startup.add(place.path) }
+  }
+
+  evidence
 }
 
 pub fn Draft.table(self, tree: Tree) -> List<Alias> {

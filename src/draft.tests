@@ -1,3 +1,4 @@
+import ./audit
 import ./expansion
 import ./fixtures { Mimicry }
 import ./layout { lay_out }
@@ -46,6 +47,7 @@ test "any moves give a right plan, which costs what the draft says, and each can
     draft.make(move)
     plan = with_size(tree, sizes, draft.items(tree), draft.table(tree))
     check_outcome(tree, plan, startup)
+    expect audit.passes(plan, tree, startup, draft.evidence(kinds))
     expect draft.cost.bytes() == plan.size.bytes and draft.cost.lines == plan.table.size
     expect draft.cost.fallbacks == plan.table.count(line => line.path.ends_with("/"))
   }

@@ -8,7 +8,8 @@ import ./expansion
 import ./layout { Layout, Place, has_kept, is_marked, lay_out }
 import ./totals { Totals }
 import ./tree {
-  Tree, is_within, joined, joined_all, last_name, last_step, parent_of_joined, parent_path, top,
+  Tree, is_name, is_within, joined, joined_all, last_name, last_step, parent_of_joined, parent_path,
+  top,
 }
 
 // Something to write. If it's whole, a full copy of everything in it is written too.
@@ -17,7 +18,9 @@ pub data Item { path: Text, node: Size, is_whole: Bool }
 // A folder's item comes before those in it. `size` includes the top folder and the table's file.
 pub data Plan { items: List<Item>, table: List<Alias>, size: Totals }
 
-spec fn item_at(items: [Item], path: [u8]) -> Item? { items.first_where(item => item.path == path) }
+pub spec fn item_at(items: [Item], path: [u8]) -> Item? {
+  items.first_where(item => item.path == path)
+}
 
 // The node that's written at this path, which opens without the table.
 pub spec fn Plan.node_at(self, tree: Tree, path: [u8]) -> Int? {
@@ -44,6 +47,26 @@ pub spec fn Plan.finds(self, tree: Tree, names: [Text]) -> Int? {
 pub spec fn Plan.loses_no_path(self, tree: Tree) -> Bool {
   every names: List<Text> {
     if tree.reaches(top, names) is some(node) { @finds(tree, names) == node }
+  }
+}
+
+// The same, except that a folder's path may lead to another folder. All that's in it is still
+// right.
+pub spec fn Plan.gives_same_files(self, tree: Tree) -> Bool {
+  every names: List<Text> {
+    if tree.reaches(top, names) is some(node) {
+      @finds(tree, names) is some(found)
+        and (found == node or (tree.is_folder(found) and tree.is_folder(node)))
+    }
+  }
+}
+
+// A path that leads to nothing in the source leads to no item, and to nothing inside one.
+pub spec fn Plan.gains_no_path(self, tree: Tree) -> Bool {
+  every names: List<Text> {
+    if names.all(name => is_name(name)) and tree.reaches(top, names) is none {
+      @finds(tree, names) is none
+    }
   }
 }
 
@@ -110,7 +133,7 @@ pub spec fn Plan.writes_each_path_once(self, tree: Tree) -> Bool {
     }
 }
 
-spec fn has_folder(items: [Item], path: [u8]) -> Bool {
+pub spec fn has_folder(items: [Item], path: [u8]) -> Bool {
   any item in items { item.path == path and not item.is_whole }
 }
 

@@ -43,6 +43,11 @@ fn is_in_order(entries: [Entry]) -> Bool {
   every i in 1..entries.size { entries[i - 1].name < entries[i].name }
 }
 
+// Returns the node that a name in this one leads to.
+pub fn Tree.entry_named(self, node: Size, name: Str) -> Size? {
+  @nodes[node].entries()[try @nodes[node].find(name)].node
+}
+
 // Returns the node that these names lead to.
 pub fn Tree.follow(self, names: [Text]) -> Size? {
   claim result == @reaches(top, names)
@@ -66,6 +71,11 @@ pub fn child_path(folder: Str, name: Str) -> Text {
 
 expect child_path("", "hi") == "hi"
 expect child_path("hi", "pictures") == "hi/pictures"
+
+// Returns a path's folder and its last name.
+pub fn split_last(path: Str) -> (Str, Str) {
+  if path.cut_last('/') is (folder, some(name)) { (folder, name) } else { ("", path) }
+}
 
 pub data InvalidPath { path: Text }
 

@@ -12,6 +12,8 @@ pub spec fn Tree.child(self, node: Int, name: [u8]) -> Int? {
   entries[try entries.find_where(entry => entry.name == name)].node
 }
 
+pub spec fn Tree.is_folder(self, node: Int) -> Bool { @nodes.get(node) is some(:folder(_)) }
+
 // The same as `reaches` from the top, for names that are joined into a path.
 pub spec fn Tree.node_at(self, path: [u8]) -> Int? {
   decreases path.size
@@ -51,6 +53,8 @@ pub proof fn child_by_index(tree: Tree, node: Int, index: Int) {
     tree.nodes[node].entries()[i].name != tree.nodes[node].entries()[index].name
   }
 }
+
+pub spec fn is_name(name: [u8]) -> Bool { name.size > 0 and not name.has('/') }
 
 pub spec fn joined(folder: [u8], name: [u8]) -> [u8] {
   if folder.size == 0 { name } else { folder + ['/'] + name }
