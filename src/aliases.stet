@@ -82,8 +82,10 @@ pub fn resolve(targets: Map<Text, Text?>, names: [Text]) -> Text? {
     if has_same_lines(targets, table) { is_same_path(result, looked_up(table, names)) }
   }
 
-  var path = ""
-  for name in names { path = try step(targets, path, name) }
+  var path: Text? = ""
+  for name in names {
+    if path is some(folder) { path = step(targets, folder, name) }
+  }
 
   path
 }

@@ -76,6 +76,8 @@ fn draft_of(
   startup: [List<Text>],
   start: Plan,
 ) -> Draft {
+  require sizes.size == form.nodes.size and startup.all(names => form.follow(names) is not none)
+
   Draft.new(tree, sizes, kinds, lay_out(form, sizes, startup), start.table)
 }
 

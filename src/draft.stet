@@ -33,6 +33,7 @@ type Change = alias(Size) | fallback(Size) | visit(place: Size, count: Int)
 
 pub type Draft {
   pub readonly layout: Layout,
+  pub readonly homes: List<Size>,
   pub readonly cost: Cost,
   pub readonly permitted: List<Fallback?>,
   pub readonly is_aliased: List<Bool>,
@@ -54,7 +55,10 @@ pub fn Draft.new(
   take layout: Layout,
   table: [Alias],
 ) -> Draft {
-  var facts = List.filled_by(layout.places.size, id => facts_of(tree, sizes, layout, id))
+  proved require layout.places.all(place => layout.homes.get(place.node) is some(some(_)))
+
+  homes = layout.targets()
+  var facts = List.filled_by(homes.size, id => facts_of(tree, sizes, layout, id, homes[id]))
   var file_bytes = Nat.zero()
   for id, place in layout.places {
     bytes = facts[id].copy_bytes
@@ -77,6 +81,7 @@ pub fn Draft.new(
     visits: facts.map(_ => 0),
     pending: [(0, 1)],
     layout,
+    homes,
     facts,
   }
 
@@ -84,13 +89,13 @@ pub fn Draft.new(
   draft
 }
 
-fn facts_of(tree: Tree, sizes: [Totals?], layout: Layout, id: Size) -> Facts {
+fn facts_of(tree: Tree, sizes: [Totals?], layout: Layout, id: Size, home: Size) -> Facts {
   place = layout.places[id]
   is_whole = not place.is_kept() or tree.nodes[place.node] is :file(_)
   Facts {
     children: layout.children(tree, id),
     copy_bytes: if is_whole { sizes[place.node]?.bytes } else { Nat.zero() },
-    alias_bytes: line_from(layout, id, layout.home(id)).bytes(),
+    alias_bytes: line_from(layout, id, home).bytes(),
     own_bytes: line_from(layout, id, id).bytes(),
   }
 }
@@ -119,7 +124,7 @@ fn Draft.fallback_of(self, id: Size) -> read Fallback {
 pub fn Draft.may_switch_alias(self, id: Size) -> Bool {
   place = @layout.places[id]
   place.branch == id
-    and @layout.home(id) != id
+    and @homes[id] != id
     and not place.is_startup
     and not @facts[id].is_endless
     and @is_asked_for(id)
@@ -184,7 +189,7 @@ fn Draft.count_entry(edit self, id: Size, sign: Int) {
       @count_lines(1, @facts[id].own_bytes, sign)
     }
     :alias => {
-      @pending.push((@layout.home(id), sign))
+      @pending.push((@homes[id], sign))
       @cost.aliases += sign
       @count_lines(1, @facts[id].alias_bytes, sign)
     }
@@ -293,7 +298,7 @@ pub fn Draft.table(self, tree: Tree) -> List<Alias> {
     for id in @facts[folder].children {
       match @route(id) {
         :own_line => table.push(line_from(@layout, id, id))
-        :alias => table.push(line_from(@layout, id, @layout.home(id)))
+        :alias => table.push(line_from(@layout, id, @homes[id]))
         :direct | :fallback => {}
       }
     }

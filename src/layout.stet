@@ -89,6 +89,13 @@ pub fn Layout.home(self, id: Size) -> Size {
   @homes[@places[id].node] else panic("lay_out gives every place's node a home")
 }
 
+// Each place's home, which is where an alias there would point.
+pub fn Layout.targets(self) -> List<Size> {
+  proved require @places.all(place => @homes.get(place.node) is some(some(_)))
+
+  List.filled_by(@places.size, id => @home(id))
+}
+
 // The places of a kept folder's entries, in the order of their names.
 pub fn Layout.children(self, tree: Tree, id: Size) -> List<Size> {
   first = @places[id].first_child else return []

@@ -28,7 +28,7 @@ pub spec fn Plan.node_at(self, tree: Tree, path: [u8]) -> Int? {
 }
 
 // The same, if the path is a whole item or is inside one.
-spec fn Plan.copied_at(self, tree: Tree, path: [u8]) -> Int? {
+pub spec fn Plan.copied_at(self, tree: Tree, path: [u8]) -> Int? {
   decreases path.size
 
   if item_at(@items, path) is some(item) {
@@ -124,13 +124,15 @@ spec fn Item.counts(self, tree: Tree, sizes: [Totals?]) -> Counts {
 // Nothing is counted twice, since no item has the path of another or of the table, or is inside a
 // whole one. Each comes after its folder, and is what the source has at that path.
 pub spec fn Plan.writes_each_path_once(self, tree: Tree) -> Bool {
-  @items.all_distinct(item => item.path)
-    and @table.all_distinct(alias => alias.path)
-    and every index, item in @items {
-      tree.node_at(item.path) == item.node
-        and item.path != aliases.file_name
-        and (item.path == "" or has_folder(@items[..index], parent_path(item.path)))
-    }
+  are_in_order(@items, tree) and @table.all_distinct(alias => alias.path)
+}
+
+pub spec fn are_in_order(items: [Item], tree: Tree) -> Bool {
+  items.all_distinct(item => item.path) and every index, item in items {
+    tree.node_at(item.path) == item.node
+      and item.path != aliases.file_name
+      and (item.path == "" or has_folder(items[..index], parent_path(item.path)))
+  }
 }
 
 pub spec fn has_folder(items: [Item], path: [u8]) -> Bool {
@@ -187,7 +189,7 @@ pub fn make_plan(tree: Tree, sizes: [Totals?], request: Request) -> Plan {
   proved require expansion.are_full_sizes(sizes, tree)
   claim terminates
   claim never panics
-  claim if succeeds { result.loses_no_path(tree) }
+  claim if succeeds { result.loses_no_path(tree) and result.gains_no_path(tree) }
   claim if succeeds {
     result.adds_up(tree, sizes) and result.writes_each_path_once(tree)
   }
@@ -305,7 +307,9 @@ fn assemble(tree: Tree, sizes: [Totals?], layout: Layout, is_aliased: [Bool]) ->
   claim result.adds_up(tree, sizes)
   claim result.size.bytes.value() == bytes_with(is_aliased, tree, sizes, layout)
   claim result.table.size == is_aliased.count(flag => flag)
-  claim if tree.node_at(aliases.file_name) is none { result.writes_each_path_once(tree) }
+  claim if tree.node_at(aliases.file_name) is none {
+    result.writes_each_path_once(tree) and result.gains_no_path(tree)
+  }
 
   items = items_for(tree, layout, is_aliased)
   plan = with_size(tree, sizes, items, table_for(tree, layout, is_aliased))
@@ -319,6 +323,10 @@ fn assemble(tree: Tree, sizes: [Totals?], layout: Layout, is_aliased: [Bool]) ->
     if is_marked(layout.places, tree, names) { plan.has_real(tree, names) }
   } by {
     all_below_is_real(plan, tree, layout, is_aliased, names)
+  }
+
+  prove if plan.writes_each_path_once(tree) { plan.gains_no_path(tree) } by {
+    gains_none(plan, tree)
   }
 
   plan

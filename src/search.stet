@@ -92,7 +92,7 @@ fn best_offers_first(draft: Draft) -> List<Size> {
     offer = permitted else continue
     var saved = -offer.lines
     for index, id in draft.children(folder) {
-      is_home = draft.layout.home(id) == id
+      is_home = draft.homes[id] == id
       if offer.is_same[index] and not is_home { saved += 1 }
       if is_home and not offer.is_same[index] { saved -= 1 }
     }

@@ -45,6 +45,8 @@ fn is_in_order(entries: [Entry]) -> Bool {
 
 // Returns the node that a name in this one leads to.
 pub fn Tree.entry_named(self, node: Size, name: Str) -> Size? {
+  claim result == @child(node, name)
+
   @nodes[node].entries()[try @nodes[node].find(name)].node
 }
 
@@ -74,7 +76,16 @@ expect child_path("hi", "pictures") == "hi/pictures"
 
 // Returns a path's folder and its last name.
 pub fn split_last(path: Str) -> (Str, Str) {
-  if path.cut_last('/') is (folder, some(name)) { (folder, name) } else { ("", path) }
+  claim result.0 == parent_path(path) and result.1 == last_name(path)
+
+  (folder, name) = if path.cut_last('/') is (before, some(after)) {
+    (before, after)
+  } else {
+    ("", path)
+  }
+
+  proof parent_of_split(path, folder, name)
+  (folder, name)
 }
 
 pub data InvalidPath { path: Text }

@@ -233,3 +233,47 @@ proof fn startup_has_sizes(tree: Tree, sizes: [Totals?], layout: Layout, startup
     }
   }
 }
+
+// Whatever is written at a path, as an item or inside one, is what the source has there.
+pub proof fn has_only_source(plan: Plan, tree: Tree, path: [u8]) {
+  require plan.writes_each_path_once(tree)
+  claim if plan.node_at(tree, path) is some(node) { tree.node_at(path) == node }
+  claim if plan.copied_at(tree, path) is some(node) { plan.node_at(tree, path) == node }
+  decreases path.size
+
+  if path.size > 0 { has_only_source(plan, tree, parent_path(path)) }
+}
+
+// Every line is for a path of the source. So once a lookup leaves those, it meets no more lines.
+proof fn stays_lost(plan: Plan, tree: Tree, names: [Text]) {
+  require plan.loses_no_path(tree) and plan.writes_each_path_once(tree)
+  require plan.table.all(line => tree.node_at(line.path) is not none)
+  require names.all(name => is_name(name))
+  claim looked_up(plan.table, names) is some(path)
+    and tree.node_at(path) == tree.reaches(top, names)
+  claim if tree.reaches(top, names) is none { plan.finds(tree, names) is none }
+  decreases names.size
+
+  if looked_up(plan.table, names) is some(path) { has_only_source(plan, tree, path) }
+  if tree.reaches(top, names) is not none { return }
+  (before, name) = (names[..names.size - 1], names[names.size - 1])
+  stays_lost(plan, tree, before)
+  last_step(tree, top, [], names)
+  path = looked_up(plan.table, before) else return
+  parent_of_joined(path, name)
+  prove tree.node_at(path + ['/']) is none
+}
+
+proof fn gains_none(plan: Plan, tree: Tree) {
+  require plan.loses_no_path(tree) and plan.writes_each_path_once(tree)
+  require plan.table.all(line => tree.node_at(line.path) is not none)
+  claim plan.gains_no_path(tree)
+
+  prove every names: List<Text> {
+    if names.all(name => is_name(name)) and tree.reaches(top, names) is none {
+      plan.finds(tree, names) is none
+    }
+  } by {
+    if names.all(name => is_name(name)) { stays_lost(plan, tree, names) }
+  }
+}

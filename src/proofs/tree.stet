@@ -85,6 +85,17 @@ pub proof fn parent_of_joined(folder: [u8], name: [u8]) {
   if name.size > 0 { parent_of_joined(folder, name[..name.size - 1]) }
 }
 
+proof fn parent_of_split(path: [u8], folder: [u8], name: [u8]) {
+  require not name.has('/')
+    and (path == folder + ['/'] + name or (path == name and folder.size == 0))
+  claim parent_path(path) == folder and last_name(path) == name
+  decreases name.size
+
+  if name.size > 0 {
+    parent_of_split(path[..path.size - 1], folder, name[..name.size - 1])
+  }
+}
+
 // A path's last name can be taken apart from the others.
 pub proof fn last_step(tree: Tree, node: Int, folder: [u8], names: [Text]) {
   require names.size > 0
@@ -144,4 +155,21 @@ pub proof fn way_sorts_first(tree: Tree, folder: List<Text>, names: List<Text>) 
   } by {
     same_path_same_names(tree, folder, names[..depth])
   }
+}
+
+// Names that lead somewhere are well formed, so their path leads to the same node.
+pub proof fn same_node_by_path(tree: Tree, names: [Text]) {
+  claim if tree.reaches(top, names) is some(node) {
+    0 <= node < tree.nodes.size
+      and names.all(name => is_name(name))
+      and tree.node_at(joined_all("", names)) == node
+  }
+
+  decreases names.size
+
+  if names.size == 0 or tree.reaches(top, names) is none { return }
+  (before, name) = (names[..names.size - 1], names[names.size - 1])
+  same_node_by_path(tree, before)
+  last_step(tree, top, "", names)
+  parent_of_joined(joined_all("", before), name)
 }
