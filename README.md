@@ -33,10 +33,40 @@ Build it with `stet release -o out/plaincopy`, and put out/ on your PATH.
 |-|-|
 | `--limit SIZE` | The most bytes that the output's files may add up to, with the table. 1KB is 1,000 and 1KiB is 1,024. If it can't be met, the error gives the smallest limit that can. With no limit, only repeats that would never end are aliased. |
 | `--startup FILE` | The paths that have to be real, one on each line, from the top of the source. A folder stands for all that's in it. Empty lines and those that start with `#` are skipped. |
+| `--fallbacks` | Meets a limit in two more ways, which are described below. The app has to know the whole lookup. With no limit, it changes nothing. |
 | `--outside FOLDER` | Lets links lead into this folder too. It can be repeated. |
 
 The exit code is 1 if the request can't be met or `find` finds nothing. It's 2 for a malformed
 argument or path, or if something can't be read or written.
+
+## Languages that link to each picture
+
+A folder of links to single files takes an alias for each. `--fallbacks` makes such tables short:
+
+- **Matching folders** have the same names, each leading to the same file or to matching folders.
+  One can be aliased to the other.
+- **A fallback** sends every name in a folder to the folder that holds the most of its targets.
+  Only the names that differ need lines: an alias, the name's own path, or `null` if it's absent.
+
+Say shared has the files a to h, of 1,000 bytes each. ta links to each. hi links to a to f, has its
+own g, and no h. Then `plaincopy plan app --limit 9100 --fallbacks` ends with:
+
+    fallback: hi -> shared
+    own: hi/g
+    absent: hi/h
+    alias: ta -> shared
+    output: 10 files, 3 folders, 9066 bytes, 4 aliased
+
+Its table is:
+
+    {
+    "hi/": "shared",
+    "hi/g": "hi/g",
+    "hi/h": null,
+    "ta": "shared"
+    }
+
+The table may not be the shortest possible, but it's never longer than without the option.
 
 ## Reading the table in the app
 
@@ -51,17 +81,20 @@ startup path directly. For any other, go through its names once, and don't look 
         real = table.get(step, step)
 
 `join` puts a slash between the two, unless the first is `""`. A `null` means not found, and ends
-the lookup.
+the lookup. Without `--fallbacks`, a table has no `null` and no key that ends with a slash, so an
+app that lacks the `if` can still read it.
 
 An aliased folder may also exist, with just the startup files in it, as ta/pictures does above.
 
 ## What's proved
 
 These are about the plan, for any graph of files and folders. They start once the source has been
-read into that graph, and stop before anything is printed or copied.
+read into that graph, and stop before anything is printed or copied. Without `--fallbacks`:
 
 - Every path of the source leads to the same file or folder in the plan, by the lookup above. That
   includes paths that go around loops. `find` does the same lookup, once it has read the table.
+- A path that leads to nothing in the source leads to nothing in the plan, apart from the table's
+  own file.
 - Each startup path, and everything in a startup folder, is planned under its own name, as the same
   file or folder.
 - A full expansion "never ends" exactly when it leads to a loop. Otherwise its size is the exact sum
@@ -79,6 +112,14 @@ read into that graph, and stop before anything is printed or copied.
 - Working out the sizes and the plan always ends, and making the plan from the sizes never panics.
   It can still run out of memory.
 
+With `--fallbacks`, the predicted counts are proved to be exactly those of the planned copies and
+the table's file, and the bytes to be within the limit. The search for the plan isn't proved.
+
+**Checked on every plan with `--fallbacks` and a limit,** by a check that's proved to cover paths of
+any length: each file's path leads to the same file, each folder's to a folder, and any other path
+to nothing but the table's own file. Startup paths are real, no path is planned twice, and nothing
+is planned that the source doesn't have at that path. Otherwise the run stops before it writes.
+
 Of the whole program: `plan` and `find` change no file. `write` changes the disk only through the
 library's call that saves a tree of plain files and folders, and never lets it replace anything.
 
@@ -93,3 +134,9 @@ its cleanup after a signal. The tests compare random trees with what the real ke
 paths, and a shared folder's aliases with the fewest that any targets give. They also simulate a
 kill, a power cut and a failing disk during a write, after which the output has to be whole or
 missing. The test in slow/ is run by hand, as its first lines say.
+
+All the choosing with `--fallbacks` is only tested, too: which folders match, where one falls back,
+that the search ends and passes its check, that a limit is met in no more lines than without the
+option, that no line is needless or could give way to a fallback, and the limit that a refusal
+gives. The tests try those on random trees, against a plain model that prices any table.
+test/languages.py times eight languages of 3,000 pictures, or as many as LANGUAGES and PICTURES say.
