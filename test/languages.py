@@ -8,7 +8,7 @@ import subprocess
 
 PICTURES = int(os.environ.get("PICTURES", 3000))
 LANGUAGES = [f"language{number}" for number in range(int(os.environ.get("LANGUAGES", 8)))]
-LIMIT = PICTURES * 10_000
+LIMIT = PICTURES * (9200 + 100 * len(LANGUAGES))  # 30MB for the shop, with room for its old table
 NAMES = [f"aisle{number % 6}/picture{number}.webp" for number in range(PICTURES)]
 rng = random.Random(1)
 
