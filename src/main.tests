@@ -292,6 +292,58 @@ test "with fallbacks, startup paths are real, and are what lines point to" with 
   })
 }
 
+// Files of 1,000 bytes, one for each letter.
+fn files_in(folder: Str, letters: Str) -> List<Text> {
+  letters.char_list().map(name => "{folder}/{name} = {"x".repeat(1000)}")
+}
+
+fn links_in(folder: Str, target: Str, letters: Str) -> List<Text> {
+  letters.char_list().map(name => "{folder}/{name} -> ../{target}/{name}")
+}
+
+fn with_parts(parts: [List<Text>], scene: fn()) {
+  lines = parts.flat_map(part => part)
+  with_source(lines.map(line => line[..]), scene)
+}
+
+// The lines of the report that are about the table.
+fn table_at(limit: Int) -> List<Text> {
+  decisions("--fallbacks --limit {limit}").filter(line => not line.starts_with("output"))
+}
+
+test "an alias takes the place of a fallback whose savings the limit hardly needs" with scenarios {
+  source: List<List<Text>> = [
+    files_in("shared", "abcdef"),
+    links_in("hi", "shared", "abcdef") + files_in("hi", "y"),
+    links_in("ta", "shared", "abcdef") + files_in("ta", "z"),
+  ]
+  with_parts(source, () => {
+    expect table_at(13_100) == ["alias: hi/a -> shared/a", "fallback: ta -> shared", "own: ta/z"]
+  })
+}
+
+test "one matching folder is aliased in place of a fallback that saves more" with scenarios {
+  source: List<List<Text>> = [
+    files_in("shared", "abcdefghij") + files_in("icons", "klm"),
+    links_in("hi", "shared", "abcdefghij") + files_in("hi", "z"),
+    links_in("symbols", "icons", "klm"),
+  ]
+  with_parts(source, () => { expect table_at(24_100) == ["alias: symbols -> icons"] })
+}
+
+test "the folder that languages fall back on gives up its own fallback" with scenarios {
+  source: List<List<Text>> = [
+    files_in("base", "pqrstu"),
+    files_in("shared", "abcd") + links_in("shared", "base", "pqrstu"),
+    links_in("hi", "shared", "abcdpqr"),
+    links_in("ta", "shared", "abcdstu"),
+  ]
+  with_parts(source, () => {
+    expect table_at(10_900).filter(line => line.starts_with("fallback"))
+      == ["fallback: hi -> shared", "fallback: ta -> shared"]
+  })
+}
+
 test "the top folder can fall back" with scenarios {
   lines = ["a", "b", "c"].flat_map(name => {
     ["shared/{name} = {name.repeat(100)}", "{name} -> shared/{name}"].map(line => line)
