@@ -22,7 +22,6 @@ pub fn passes(plan: Plan, tree: Tree, startup: [List<Text>], evidence: Evidence)
 
   written = index_items(plan.items, tree) else return false
   targets = index_lines(plan.table) else return false
-  prove plan.writes_each_path_once(tree)
   index = Index { written, targets }
   has_right_lookups(plan, tree, index, evidence)
     and has_real_startup(plan, tree, index, startup, evidence.startup)

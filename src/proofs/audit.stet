@@ -106,6 +106,7 @@ proof fn lookups_are_right(plan: Plan, tree: Tree, evidence: Evidence) {
       plan.finds(tree, names) is none
     }
   } by {
+    // A lookup that has left the source's paths never gets back to one.
     finds_right(plan, tree, evidence, names)
   }
 }
@@ -164,7 +165,6 @@ proof fn step_without_lines(plan: Plan, tree: Tree, path: [u8], name: [u8]) {
   }
 
   parent_of_joined(path, name)
-  prove parent_path(path + ['/']) == path
   has_only_source(plan, tree, path)
 }
 
