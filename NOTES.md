@@ -1,11 +1,11 @@
 # Notes
 
 ## Open questions about the spec
-- **What is an entry's "target", when a folder picks the one to fall back on?** Here it's the path
-  that its alias would point to. So a folder of links isn't fallen back on, unless startup makes its
-  files real. A folder that startup makes real in several places counts as one.
-- **May a fallback replace aliases that only loops need?** Here it does if that takes fewer lines,
-  however high the limit is. With no limit, it doesn't.
+- **What should `--release` do if the source has `version`, or the release's name, at its top?** The
+  lookup reads the new entry as an alias from the path `version` to the path NAME. That would hide
+  the source's own `version` (rule 1), or make `version` reach what it didn't before (rule 7). Here
+  the rules win, and such a request is refused. A key that no lookup can ask for, such as
+  `/version`, would never clash.
 
 ## Rules that must always hold
 1. Every path that reached a file before gives the same bytes afterward, directly or through the
@@ -32,6 +32,11 @@ These were open questions, and the owner has settled them:
   just meet.
 - A copy gets the group of whoever runs the program, as with `cp`.
 - A folder that just has the same links as another is a repeat only with `--fallbacks`.
+- An entry's "target", when a folder picks the one to fall back on, is the path that its alias would
+  point to. So a folder of links isn't fallen back on, unless startup makes its files real. A folder
+  that startup makes real in several places counts as one.
+- A fallback replaces aliases that only loops need if that takes fewer lines, however high the limit
+  is. With no limit, it doesn't.
 
 With `--fallbacks` and a limit:
 - Two folders match if they have the same names, each leading to the same file or to matching
@@ -46,6 +51,17 @@ With `--fallbacks` and a limit:
   within the limit. Of two tables that are as long, the one with fewer fallbacks is preferred.
 - A refusal gives the smallest limit that succeeds with the option.
 - 22 languages that link singly to 20,000 pictures take at most about twice as long to plan.
+
+With `--release`:
+- The table's first entry is `"version": NAME`. It counts toward the bytes and the limit, but not as
+  aliased. The other lines are chosen for what it leaves of the limit.
+- The request is refused just if the entry would break rule 1 or 7 in that plan. So it's met if
+  `version` and NAME are the same real file or folder, or if there's no `version` and NAME isn't
+  written. No other choice of aliases is tried, and no files' bytes are compared.
+- No key is written twice. If another line would have the key `version`, the entry takes its place.
+  A `null` that's replaced costs nothing. A line for the source's own `version` is still priced
+  when the lines are chosen, so such a source may get more aliases than its limit needs.
+- A write that fails after its prediction has been printed has shown the `version:` line too.
 
 The rest:
 - Hard links are repeats, as symbolic links are. Separate files with the same bytes aren't.
