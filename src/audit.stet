@@ -27,6 +27,32 @@ pub fn passes(plan: Plan, tree: Tree, startup: [List<Text>], evidence: Evidence)
     and has_real_startup(plan, tree, index, startup, evidence.startup)
 }
 
+// Checks the lookups of a plan that comes with no evidence.
+pub fn passes_lookups(plan: Plan, tree: Tree, take kinds: List<Size>) -> Bool {
+  claim if result { plan.gives_same_files(tree) and plan.gains_no_path(tree) }
+  claim if result { plan.writes_each_path_once(tree) }
+
+  written = index_items(plan.items, tree) else return false
+  targets = index_lines(plan.table) else return false
+  index = Index { written, targets }
+  evidence = Evidence { kinds, visited: visited_in(index, tree), startup: Set() }
+  has_right_lookups(plan, tree, index, evidence)
+}
+
+// The items that a lookup can get to.
+fn visited_in(index: Index, tree: Tree) -> Set<Text> {
+  var visited = Set<Text>(), waiting: List<Text> = [""]
+  while waiting.pop() is some(path) {
+    item = index.written.get(path) else continue
+    if not visited.add(path) or item.is_whole { continue }
+    for entry in tree.nodes[item.node].entries() {
+      if aliases.step(index.targets, path, entry.name) is some(next) { waiting.push(next) }
+    }
+  }
+
+  visited
+}
+
 // A plan's items and lines, by their paths.
 data Index { written: Map<Text, Item>, targets: Map<Text, Text?> }
 
@@ -113,14 +139,16 @@ fn have_same_entries(tree: Tree, kinds: [Size], one: Size, other: Size) -> Bool 
   }
 }
 
-// A line is in a real folder. It's that folder's fallback, a null or one of its names.
+// A line is in a real folder. It's that folder's fallback or one of its names, or leads to nothing.
 fn is_placed(line: Alias, tree: Tree, index: Index, plan: Plan) -> Bool {
   proved require is_index_of(index, plan, tree)
   claim if result { is_in_place(line, tree, plan.items) }
 
   (folder, name) = split_last(line.path)
   node = folder_at(index.written, folder) else return false
-  name == "" or line.target is none or tree.entry_named(node, name) is not none
+  if name == "" or tree.entry_named(node, name) is not none { return true }
+  target = line.target else return true
+  not index.written.has(target) and folder_at(index.written, split_last(target).0) is not none
 }
 
 fn has_every_name(path: Str, tree: Tree, index: Index, evidence: Evidence, plan: Plan) -> Bool {

@@ -46,7 +46,13 @@ fn evidence_for(plan: Plan) -> Evidence {
   Evidence { kinds: [0, 1, 2, 3, 4, 5, 6], visited, startup: Set() }
 }
 
-fn is_passed(plan: Plan) -> Bool { passes(plan, source(), [], evidence_for(plan)) }
+// The verdict is the same with and without evidence.
+fn is_passed(plan: Plan) -> Bool {
+  evidence = evidence_for(plan)
+  verdict = passes(plan, source(), [], evidence)
+  expect passes_lookups(plan, source(), evidence.kinds) == verdict
+  verdict
+}
 
 test "a right plan passes, and fails without any one of its lines or items" {
   var plan = right_plan()
@@ -62,6 +68,23 @@ test "a line can't give a path another file, or one that it didn't have" {
   path = each("hi/a", "hi/c", "hi/d", "ta/a")
   plan.table.retain(line => line.path != path)
   plan.table.push(Alias { path, target: "shared/c" })
+  expect not is_passed(plan)
+}
+
+test "a line may lead to nothing, but only from a path that did" {
+  var plan = right_plan()
+  (path, is_missing) = each(("ta", true), ("hi/c", true), ("hi/a", false), ("shared", false))
+  plan.table.retain(line => line.path != path)
+  plan.table.push(Alias { path, target: each("gone", "shared/gone", "hi/a") })
+  expect is_passed(plan) == is_missing
+}
+
+test "a path inside a whole copy isn't taken for nothing" {
+  var plan = Plan { ..right_plan(), table: [] }
+  plan.items = [plan.items[0], Item { ..plan.items[1], is_whole: true }] + plan.items[3..]
+  expect is_passed(plan)
+
+  plan.table.push(Alias { path: "ta", target: "hi/b" })
   expect not is_passed(plan)
 }
 

@@ -32,8 +32,14 @@ spec fn is_alike(tree: Tree, kinds: [Size], one: Int, other: Int) -> Bool {
 spec fn is_in_place(line: Alias, tree: Tree, items: [Item]) -> Bool {
   has_folder(items, parent_path(line.path))
     and (last_name(line.path).size == 0
-      or line.target is none
+      or line.target is not some(target)
+      or is_unwritten(items, target)
       or tree.node_at(line.path) is not none)
+}
+
+// Its folder is planned entry by entry, and it isn't among them.
+spec fn is_unwritten(items: [Item], path: [u8]) -> Bool {
+  item_at(items, path) is none and has_folder(items, parent_path(path))
 }
 
 // The path is a visited item, of the same kind as this node.
