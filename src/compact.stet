@@ -25,11 +25,27 @@ pub fn make_plan(tree: Tree, sizes: [Totals?], request: Request) -> Plan {
   claim if succeeds { request.allows(result.size.bytes.value()) }
 
   limit = request.limit else return plan.make_plan(tree, sizes, request)
-  kinds = matching.kinds_of(tree, sizes)
-  best = best_draft(tree, sizes, kinds, request.startup, limit)
-  chosen = plan.with_size(tree, sizes, best.items(tree), best.table(tree))
+  chosen = closest_plan(tree, sizes, request.startup, limit)
   if chosen.size.bytes.compare(limit) > 0 { fail Refusal.over_limit(chosen.size.bytes) }
-  if not audit.passes(chosen, tree, request.startup, best.evidence(kinds)) {
+  chosen
+}
+
+// The best plan that the search finds, which is over the limit if they all are.
+pub fn closest_plan(tree: Tree, sizes: [Totals?], startup: [List<Text>], limit: Nat) -> Plan {
+  proved require expansion.are_full_sizes(sizes, tree)
+  claim if succeeds { result.gives_same_files(tree) and result.gains_no_path(tree) }
+  claim if succeeds {
+    result.adds_up(tree, sizes) and result.writes_each_path_once(tree)
+  }
+
+  claim if succeeds {
+    every names in startup { result.has_real(tree, names) }
+  }
+
+  kinds = matching.kinds_of(tree, sizes)
+  best = best_draft(tree, sizes, kinds, startup, limit)
+  chosen = plan.with_size(tree, sizes, best.items(tree), best.table(tree))
+  if not audit.passes(chosen, tree, startup, best.evidence(kinds)) {
     panic("the plan differs from the source")
   }
 
@@ -44,14 +60,14 @@ fn best_draft(
   limit: Nat,
 ) -> Draft {
   merged = matching.merged(tree, kinds)
-  smallest = closest_plan(merged, startup, Nat.zero())
+  smallest = plain_plan(merged, startup, Nat.zero())
   var best = search.improved(draft_of(tree, sizes, kinds, merged, startup, smallest), limit)
 
   // That can miss a short table of aliases alone. And merging moves some targets, so even the plan
   // without the option can be better. Each is improved in turn, if it's ahead.
   for is_merged in [true, false] {
     form = if is_merged { merged } else { tree }
-    rival = closest_plan(form, startup, limit)
+    rival = plain_plan(form, startup, limit)
     if search.is_better(cost_of(rival), best.cost, limit) {
       best = search.improved(draft_of(tree, sizes, kinds, form, startup, rival), limit)
     }
@@ -60,12 +76,8 @@ fn best_draft(
   best
 }
 
-// The plan with the fewest aliases that meets the limit, or else the smallest.
-fn closest_plan(tree: Tree, startup: [List<Text>], limit: Nat) -> Plan {
-  sizes = expansion.full_sizes(tree)
-  plan.make_plan(tree, sizes, Request { limit, startup }) catch Refusal.over_limit(smallest) {
-    plan.make_plan(tree, sizes, Request { limit: smallest, startup })
-  }
+fn plain_plan(form: Tree, startup: [List<Text>], limit: Nat) -> Plan {
+  plan.closest_plan(form, expansion.full_sizes(form), Request { limit, startup })
 }
 
 fn draft_of(

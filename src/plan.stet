@@ -242,6 +242,15 @@ pub fn make_plan(tree: Tree, sizes: [Totals?], request: Request) -> Plan {
   plan
 }
 
+// The plan with the fewest aliases that meets the limit, or else the smallest.
+pub fn closest_plan(tree: Tree, sizes: [Totals?], request: Request) -> Plan {
+  proved require expansion.are_full_sizes(sizes, tree)
+
+  make_plan(tree, sizes, request) catch Refusal.over_limit(smallest) {
+    make_plan(tree, sizes, Request { ..request, limit: smallest })
+  }
+}
+
 fn with_chosen(before: [Bool], chosen: [Candidate]) -> List<Bool> {
   proved require chosen.all(candidate => candidate.place < before.size)
   claim adds_chosen(result, before, chosen)
