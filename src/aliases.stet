@@ -4,6 +4,9 @@ import ./tree { child_path, joined }
 
 pub const file_name = "aliases.json"
 
+// The key of the entry that names the release.
+pub const release_key = "version"
+
 // A line of the table. With no target, it says that there's nothing at this path.
 pub data Alias { path: Text, target: Text? }
 

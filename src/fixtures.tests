@@ -170,6 +170,18 @@ fn Sketch.add_folder(edit self, parent: Size, name: Str) -> Size {
   node
 }
 
+// The tree with one name in place of another, in every folder.
+pub fn renamed(tree: Tree, from: Str, to: Str) -> Tree {
+  Tree {
+    nodes: tree.nodes.map(node => {
+      :folder(entries) = node else return node
+      changed =
+        entries.map(entry => if entry.name == from { Entry { ..entry, name: to } } else { entry })
+      Node.folder(changed.sorted_by(entry => entry.name[..]))
+    }),
+  }
+}
+
 // The ticket's words for matching, as plainly as they can be written.
 pub fn do_match(tree: Tree, sizes: [Totals?], a: Size, b: Size) -> Bool {
   if a == b { return true }

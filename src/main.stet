@@ -12,6 +12,7 @@ import ./compact
 import ./expansion
 import ./output
 import ./plan { Plan }
+import ./release
 import ./report
 import ./source { Source }
 import ./tree { InvalidPath, parse_path, top }
@@ -42,12 +43,16 @@ data Options {
   startup: cli.File?,       // a list of the paths that have to be real, one on each line
   outside: List<cli.File>,  // another folder that links may lead into
   fallbacks: Bool,          // also alias matching folders, and let a folder fall back on another
+  release: release.Name?,   // a name for the table to give as its version, such as 4.2.0
 }
 
 Command is cli.Cli
 
 Options is cli.Cli {
-  limit as "--limit SIZE", startup as "--startup FILE", outside as "--outside FOLDER"
+  limit as "--limit SIZE",
+  startup as "--startup FILE",
+  outside as "--outside FOLDER",
+  release as "--release NAME"
 }
 
 type Limit { bytes: u64 }
@@ -93,13 +98,15 @@ fn predict(found: Source, options: Options) -> Plan {
 
   sizes = expansion.full_sizes(found.tree)
   io.write_stdout(report.findings(found, sizes[top]))
-  chosen = if options.fallbacks {
+  chosen = if options.release is some(name) {
+    release.make_plan(found.tree, sizes, request, name, options.fallbacks)
+  } else if options.fallbacks {
     compact.make_plan(found.tree, sizes, request)
   } else {
     plan.make_plan(found.tree, sizes, request)
   }
 
-  io.write_stdout(report.decisions(chosen))
+  io.write_stdout(report.decisions(chosen, options.release))
   chosen
 }
 

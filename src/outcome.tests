@@ -52,7 +52,7 @@ pub fn check_plan(tree: Tree, plan: Plan) {
   expect plan.size == size_on_disk(tree, plan, output)
 }
 
-fn size_on_disk(tree: Tree, plan: Plan, output: Map<Text, Size>) -> Totals {
+pub fn size_on_disk(tree: Tree, plan: Plan, output: Map<Text, Size>) -> Totals {
   var bytes = u64(aliases.encode(plan.table).size), files: u64 = 1, folders: u64 = 0
   for _, node in output {
     match tree.nodes[node] {

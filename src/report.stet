@@ -61,11 +61,13 @@ expect explain(Alias { path: "hi/g", target: "hi/g" }) == "own: hi/g"
 expect explain(Alias { path: "/", target: "shared" }) == "fallback: . -> shared"
 expect explain(Alias { path: "hi/", target: "" }) == "fallback: hi -> ."
 
-pub fn decisions(plan: Plan) -> Text {
-  var report = ""
-  for alias in plan.table { report += line(explain(alias)) }
+// A release's entry is the table's first, and isn't counted as aliased.
+pub fn decisions(plan: Plan, release: Text?) -> Text {
+  var report = if release is some(name) { line("version: {name}") } else { "" }
+  aliased = plan.table[Int(release is not none)..]
+  for alias in aliased { report += line(explain(alias)) }
 
-  report + line("output: {describe(plan.size)}, {plan.table.size} aliased")
+  report + line("output: {describe(plan.size)}, {aliased.size} aliased")
 }
 
 pub fn refusal(reason: Refusal) -> Text {
@@ -74,5 +76,8 @@ pub fn refusal(reason: Refusal) -> Text {
     :startup_missing(path) => "the startup path {path} isn't in the source"
     :startup_endless(path) => "the startup folder {shown(path)} has a loop in it, so it never ends"
     :over_limit(smallest) => "it can't fit: the smallest output has {counted(smallest, "byte")}"
+    :release_hides_path(name) =>
+      "--release would hide the source's own version: the app would look for it at {name}"
+    :release_adds_path(name) => "--release would make the path version lead to the source's {name}"
   }
 }

@@ -1,0 +1,48 @@
+import ./fixtures { Mimicry, do_match, renamed }
+import ./outcome { carry_out, next_path, pick_startup, size_on_disk }
+
+// Whether the path `version`, or one below it, leads to something else than it does in the source.
+fn misleads(tree: Tree, table: Map<Text, Text?>, output: Map<Text, Size>, name: Str) -> Bool {
+  start = tree.follow(["version"]) else return output.has(name)
+  sizes = expansion.full_sizes(tree)
+  var seen = Set<(Text, Size)>(), waiting: List<(Text, Size)> = [(name, start)]
+  while waiting.pop() is some((real, node)) {
+    if not seen.add((real, node)) { continue }
+    if not do_match(tree, sizes, output.get(real) else return true, node) { return true }
+    for entry in tree.nodes[node].entries() {
+      waiting.push((next_path(table, real, entry.name) else return true, entry.node))
+    }
+  }
+
+  false
+}
+
+// The trees have few names, so `version` and the release's are often at the top.
+test "a release adds its entry to the plan without it, unless that would mislead a lookup" (
+  recipe: Mimicry,
+  picks: List<u8>,
+  limit: u16?,
+) {
+  tree = renamed(recipe.tree(), each("a", "c"), "version")
+  sizes = expansion.full_sizes(tree)
+  startup = pick_startup(tree, picks)
+  name = each("4.2.0", "version", "b", "c")
+  room = limit.map(bytes => u64(bytes % 4000))
+  unnamed = plan.closest_plan(tree, sizes, Request { limit: room.map(Nat.from_u64), startup })
+  others = unnamed.table.filter(line => line.path != "version")
+  output = carry_out(tree, unnamed)
+  table: List<Alias> = [Alias { path: "version", target: name }] + others
+  size = size_on_disk(tree, Plan { ..unnamed, table }, output)
+  is_misleading = misleads(tree, Map.of(table, line => (line.path, line.target)), output, name)
+
+  allowed = room.map(bytes => Nat.from_u64(bytes + u64("\n\"version\": \"{name}\",".size)))
+  chosen = make_plan(tree, sizes, Request { limit: allowed, startup }, name, false) catch reason {
+    expect is_misleading or reason == :over_limit(size.bytes)
+    expect is_misleading == (reason is :release_hides_path(_) | :release_adds_path(_))
+    expect is_misleading or (allowed is some(bytes) and size.bytes.compare(bytes) > 0)
+    return
+  }
+
+  expect not is_misleading and chosen == Plan { items: unnamed.items, table, size }
+  expect allowed is not some(bytes) or size.bytes.compare(bytes) <= 0
+}
