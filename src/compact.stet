@@ -25,13 +25,20 @@ pub fn make_plan(tree: Tree, sizes: [Totals?], request: Request) -> Plan {
   claim if succeeds { request.allows(result.size.bytes.value()) }
 
   limit = request.limit else return plan.make_plan(tree, sizes, request)
-  chosen = closest_plan(tree, sizes, request.startup, limit)
+  chosen = closest_plan(tree, sizes, request.startup, limit, has_release: false)
   if chosen.size.bytes.compare(limit) > 0 { fail Refusal.over_limit(chosen.size.bytes) }
   chosen
 }
 
-// The best plan that the search finds, which is over the limit if they all are.
-pub fn closest_plan(tree: Tree, sizes: [Totals?], startup: [List<Text>], limit: Nat) -> Plan {
+// The best plan that the search finds, which is over the limit if they all are. A null that a
+// release's entry will replace is in its table, but wasn't counted against the limit.
+pub fn closest_plan(
+  tree: Tree,
+  sizes: [Totals?],
+  startup: [List<Text>],
+  limit: Nat,
+  has_release: Bool,
+) -> Plan {
   proved require expansion.are_full_sizes(sizes, tree)
   claim if succeeds { result.gives_same_files(tree) and result.gains_no_path(tree) }
   claim if succeeds {
@@ -43,7 +50,7 @@ pub fn closest_plan(tree: Tree, sizes: [Totals?], startup: [List<Text>], limit: 
   }
 
   kinds = matching.kinds_of(tree, sizes)
-  best = best_draft(tree, sizes, kinds, startup, limit)
+  best = best_draft(tree, sizes, kinds, startup, limit, has_release)
   chosen = plan.with_size(tree, sizes, best.items(tree), best.table(tree))
   if not audit.passes(chosen, tree, startup, best.evidence(kinds)) {
     panic("the plan differs from the source")
@@ -58,10 +65,12 @@ fn best_draft(
   kinds: [Size],
   startup: [List<Text>],
   limit: Nat,
+  has_release: Bool,
 ) -> Draft {
   merged = matching.merged(tree, kinds)
   smallest = plain_plan(merged, startup, Nat.zero())
-  var best = search.improved(draft_of(tree, sizes, kinds, merged, startup, smallest), limit)
+  var best =
+    search.improved(draft_of(tree, sizes, kinds, merged, startup, smallest, has_release), limit)
 
   // That can miss a short table of aliases alone. And merging moves some targets, so even the plan
   // without the option can be better. Each is improved in turn, if it's ahead.
@@ -69,7 +78,7 @@ fn best_draft(
     form = if is_merged { merged } else { tree }
     rival = plain_plan(form, startup, limit)
     if search.is_better(cost_of(rival), best.cost, limit) {
-      best = search.improved(draft_of(tree, sizes, kinds, form, startup, rival), limit)
+      best = search.improved(draft_of(tree, sizes, kinds, form, startup, rival, has_release), limit)
     }
   }
 
@@ -87,10 +96,11 @@ fn draft_of(
   form: Tree,
   startup: [List<Text>],
   start: Plan,
+  has_release: Bool,
 ) -> Draft {
   require sizes.size == form.nodes.size and startup.all(names => form.follow(names) is not none)
 
-  Draft.new(tree, sizes, kinds, lay_out(form, sizes, startup), start.table)
+  Draft.new(tree, sizes, kinds, lay_out(form, sizes, startup), start.table, has_release)
 }
 
 fn cost_of(plain: Plan) -> Cost {

@@ -1,19 +1,25 @@
 import random
 import ./aliases { Alias }
-import ./fixtures { Mimicry, do_match, doubling_chain }
+import ./fixtures { Mimicry, do_match, doubling_chain, renamed }
 import ./outcome { bytes_of, check_outcome, join, needed_at_startup, next_path, pick_startup }
+import ./release
 import ./tree { Entry, Node, parse_path }
 
-data Case { tree: Tree, startup: List<List<Text>> = [] }
+data Case { tree: Tree, startup: List<List<Text>> = [], release: release.Name? = none }
 
 fn Case.plan(self, limit: u64?) -> Plan {
   request = Request { limit: limit.map(bytes => Nat.from_u64(bytes)), startup: @startup }
-  make_plan(@tree, expansion.full_sizes(@tree), request)
+  sizes = expansion.full_sizes(@tree)
+  name = @release else return make_plan(@tree, sizes, request)
+  release.make_plan(@tree, sizes, request, name, true)
 }
 
 fn Case.plain_plan(self, limit: u64?) -> Plan? {
   request = Request { limit: limit.map(bytes => Nat.from_u64(bytes)), startup: @startup }
-  plan.make_plan(@tree, expansion.full_sizes(@tree), request) catch Refusal.over_limit(_) { none }
+  sizes = expansion.full_sizes(@tree)
+  name = @release
+    else return plan.make_plan(@tree, sizes, request) catch Refusal.over_limit(_) { none }
+  release.make_plan(@tree, sizes, request, name, false) catch Refusal.over_limit(_) { none }
 }
 
 // What a refusal of this limit gives, or none if it's met.
@@ -88,7 +94,12 @@ fn Case.with_fallback(self, table: Table, folder: Str, other: Str) -> Table {
     }
   }
 
-  changed
+  @with_release(changed)
+}
+
+fn Case.with_release(self, take table: Table) -> Table {
+  if @release is some(name) { table["version"] = name }
+  table
 }
 
 fn Case.check_choice(self, chosen: Plan, limit: u64) {
@@ -97,6 +108,7 @@ fn Case.check_choice(self, chosen: Plan, limit: u64) {
 
   bases = table.filter_map((key, target) => if key.ends_with("/") { target } else { none })
   for key, target in table {
+    if @release is not none and key == "version" { continue }
     folder = folder_of(key)
     if key.ends_with("/") {
       // It has just the lines that it needs, isn't part of a chain, and can't be done without.
@@ -115,7 +127,9 @@ fn Case.check_choice(self, chosen: Plan, limit: u64) {
 
   // No permitted fallback would take fewer lines within the limit.
   sizes = expansion.full_sizes(@tree)
-  best = best_draft(@tree, sizes, matching.kinds_of(@tree, sizes), @startup, Nat.from_u64(limit))
+  room = limit - (@release.map(name => u64("\n\"version\": \"{name}\",".size)) else 0)
+  kinds = matching.kinds_of(@tree, sizes)
+  best = best_draft(@tree, sizes, kinds, @startup, Nat.from_u64(room), @release is not none)
   for id, permitted in best.permitted {
     offer = permitted else continue
     (folder, other) = (best.layout.places[id].path, best.layout.places[offer.target].path)
@@ -142,8 +156,29 @@ test "the rules hold in crowded trees" (seed: u64) {
   check_limits(recipe.tree(), picks, (u8(rng.below(256)), u16(rng.below(65536))))
 }
 
-fn check_limits(tree: Tree, picks: [u8], extras: (u8, u16)) {
-  case = Case { tree, startup: pick_startup(tree, picks) }
+// Moves the tree into the folder shared. The top links to all that's in there but `version`, which
+// takes a null if the top falls back.
+fn with_links_at_top(inner: Tree) -> Tree {
+  moved = inner.nodes.map(node => {
+    :folder(entries) = node else return node
+    Node.folder(entries.map(entry => Entry { ..entry, node: entry.node + 1 }))
+  })
+
+  var names = moved[0].entries().filter(entry => entry.name != "version")
+  for edit entry in names { entry.is_link = true }
+  names.push(real("shared", 1))
+  Tree { nodes: [Node.folder(names)] + moved }
+}
+
+test "the rules hold with a release, where folders below the top have a version" (seed: u64) {
+  var rng = random.new(seed)
+  tree = with_links_at_top(renamed(Mimicry.drawn(edit rng).tree(), "a", "version"))
+  picks = rng.bytes(Size(rng.below(4)))
+  check_limits(tree, picks, (u8(rng.below(256)), u16(rng.below(65536))), "4.2.0")
+}
+
+fn check_limits(tree: Tree, picks: [u8], extras: (u8, u16), name: release.Name? = none) {
+  case = Case { tree, startup: pick_startup(tree, picks), release: name }
   largest = case.plan(none)
   expect case.plain_plan(none) == largest
 
@@ -155,7 +190,7 @@ fn check_limits(tree: Tree, picks: [u8], extras: (u8, u16)) {
   for limit in [smallest, smallest + u64(extras.0), between, bytes_of(largest)] {
     chosen = case.plan(limit)
     expect bytes_of(chosen) <= limit
-    check_outcome(tree, chosen, case.startup)
+    check_outcome(tree, chosen, case.startup, name)
     case.check_choice(chosen, limit)
 
     // The plan without the option is hardest to equal where it has no room to spare.

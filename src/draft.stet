@@ -54,6 +54,7 @@ pub fn Draft.new(
   kinds: [Size],
   take layout: Layout,
   table: [Alias],
+  has_release: Bool = false,
 ) -> Draft {
   proved require layout.places.all(place => layout.homes.get(place.node) is some(some(_)))
 
@@ -74,7 +75,7 @@ pub fn Draft.new(
   table_bytes = aliases.empty_table_bytes
   var draft = Draft {
     cost: Cost { file_bytes, table_bytes, lines: 0, fallbacks: 0, aliases: 0 },
-    permitted: fallback.permitted(tree, kinds, layout),
+    permitted: fallback.permitted(tree, kinds, layout, has_release),
     is_aliased: layout.places.map(place => aliased.has(place.path)),
     falls_back: facts.map(_ => false),
     dependents: facts.map(_ => 0),

@@ -1,8 +1,8 @@
 // Works out the one fallback that each folder may have, and what it would take.
 import json
-import ./aliases { Alias, fallback_key }
+import ./aliases { Alias, fallback_key, release_key }
 import ./layout { Layout }
-import ./tree { Tree, child_path }
+import ./tree { Tree, child_path, top }
 
 // `target` is the home to fall back on. `is_same` says of each of the folder's entries whether the
 // target has it too. The lines are the fallback's own and its nulls, which no other choice changes.
@@ -10,7 +10,12 @@ pub data Fallback { target: Size, is_same: List<Bool>, lines: Int, table_bytes: 
 
 // Returns each place's fallback. Only a home has one, since any other folder is copied or aliased
 // as a whole. The layout may be of the tree or of its merged form.
-pub fn permitted(tree: Tree, kinds: [Size], layout: Layout) -> List<Fallback?> {
+pub fn permitted(
+  tree: Tree,
+  kinds: [Size],
+  layout: Layout,
+  has_release: Bool = false,
+) -> List<Fallback?> {
   proved require layout.places.all(place => layout.homes.get(place.node) is some(some(_)))
 
   homes = layout.targets()
@@ -34,6 +39,13 @@ pub fn permitted(tree: Tree, kinds: [Size], layout: Layout) -> List<Fallback?> {
       }
     }
 
+    // A release's entry takes the place of the top's null for its key, and is paid for already.
+    may_be_replaced = has_release and id == 0 and tree.entry_named(top, release_key) is none
+    if may_be_replaced and theirs.find(release_key) is not none {
+      absent -= 1
+      absent_bytes -= name_bytes(release_key)
+    }
+
     nameless = Alias { path: child_path(place.path, ""), target: none }
     table_bytes = line_to(place.path, other.path).bytes() + absent * nameless.bytes() + absent_bytes
     some(Fallback { target, is_same, lines: 1 + absent, table_bytes })
@@ -44,7 +56,7 @@ fn name_bytes(name: Str) -> Int { json.quote(name).size - 2 }
 
 fn line_to(folder: Str, target: Str) -> Alias { Alias { path: fallback_key(folder), target } }
 
-// The lines that `Fallback` counts, for the folder at this place.
+// The lines that `Fallback` counts for the folder at this place, and any that a release replaces.
 pub fn lines_for(tree: Tree, layout: Layout, id: Size, target: Size) -> List<Alias> {
   (place, other) = (layout.places[id], layout.places[target])
   var lines: List<Alias> = [line_to(place.path, other.path)]

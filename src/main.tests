@@ -499,6 +499,22 @@ test "a release isn't refused if its entry misleads no lookup" with scenarios {
   })
 }
 
+test "a release's entry takes the place of a null, which then costs nothing" with scenarios {
+  source: List<List<Text>> = [
+    files_in("shared", "abc") + ["shared/version = 1"],
+    files_in("shared/icons", "x") + ["shared/icons/y -> x"],
+    ["a", "b", "c", "icons"].map(name => "{name} -> shared/{name}"),
+  ]
+  with_parts(source, () => {
+    expect table_at(5056) == ["fallback: . -> shared", "own: shared", "absent: version"]
+    expect run_command("write app out --fallbacks --limit 5059 --release 4.2.0").exit_code == 0
+    expect read_file("out/aliases.json")
+      == "\{\n\"version\": \"4.2.0\",\n\"/\": \"shared\",\n\"shared\": \"shared\"\n}\n"
+    expect run_command("find out version").exit_code == 1
+    expect run_command("find out shared/version") == CommandResult { stdout: "shared/version\n" }
+  })
+}
+
 test "a startup path that can't be made real is refused" with scenarios {
   with_source(shop, () => {
     for (path, exit_code, message) in [

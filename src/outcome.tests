@@ -121,10 +121,11 @@ pub fn look_up_everything(tree: Tree, table: [Alias], output: Map<Text, Size>) -
 }
 
 // The three things that must hold of any plan, and that nothing is written without a need.
-pub fn check_outcome(tree: Tree, plan: Plan, startup: [List<Text>]) {
+pub fn check_outcome(tree: Tree, plan: Plan, startup: [List<Text>], release: Text? = none) {
   output = carry_out(tree, plan)
   expect plan.size == size_on_disk(tree, plan, output)
-  expect plan.table.map(alias => alias.path).is_sorted()
+  expect release is none or plan.table[0] == Alias { path: "version", target: release }
+  expect plan.table[Int(release is not none)..].map(alias => alias.path).is_sorted()
   expect Set.of(plan.table.map(alias => alias.path)).size == plan.table.size
 
   var needed = look_up_everything(tree, plan.table, output)

@@ -49,7 +49,7 @@ pub fn make_plan(
   entry_bytes = Nat.from_u64(u64(entry.bytes()))
   room = request.limit.map(limit => limit.checked_sub(entry_bytes) else Nat.zero())
   unnamed = if has_fallbacks and room is some(bytes) {
-    compact.closest_plan(tree, sizes, request.startup, bytes)
+    compact.closest_plan(tree, sizes, request.startup, bytes, has_release: true)
   } else {
     plan.closest_plan(tree, sizes, Request { ..request, limit: room })
   }
