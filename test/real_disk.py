@@ -125,13 +125,17 @@ def write_and_check(paths, startup, flags, limit=None):
 
     table = {raw(path): None if target is None else raw(target)
              for path, target in json.loads(read("out/aliases.json")).items()}
-    assert flags or all(target is not None and not path.endswith(b"/") for path, target in table.items())
+    assert "--fallbacks" in flags or all(
+        target is not None and not path.endswith(b"/") for path, target in table.items())
+    if "--release" in flags:
+        assert read("out/aliases.json").startswith(b'{\n"version": "4.2.0"')
+        assert predicted.stdout.endswith(b" %d aliased\n" % (len(table) - 1))
     for path in paths:
         if os.path.isdir(b"app/" + path):
             assert os.path.isdir(look_up(table, path)), path
             # The kernel follows only 40 links in one path, so it's asked from the folder itself.
             folder = os.path.realpath(b"app/" + path)
-            for name in NAMES:
+            for name in NAMES + [b"version"]:
                 if not os.path.isdir(folder + b"/" + name) and not os.path.isfile(folder + b"/" + name):
                     real = look_up(table, os.path.join(path, name))
                     assert real is None or not os.path.lexists(real), (path, name)
@@ -165,4 +169,5 @@ for seed in range(int(os.environ.get("ROUNDS", 60))):
     check_source(rng)
     add_languages(rng)
     check_source(rng, "--fallbacks")
+    check_source(rng, "--release", "4.2.0", *(["--fallbacks"] if seed % 2 else []))
     shutil.rmtree("app")
