@@ -247,6 +247,9 @@ pub fn make_plan(tree: Tree, sizes: [Totals?], request: Request) -> Plan {
 // The plan with the fewest aliases that meets the limit, or else the smallest.
 pub fn closest_plan(tree: Tree, sizes: [Totals?], request: Request) -> Plan {
   proved require expansion.are_full_sizes(sizes, tree)
+  claim if succeeds {
+    every names in request.startup { result.has_real(tree, names) }
+  }
 
   make_plan(tree, sizes, request) catch Refusal.over_limit(smallest) {
     make_plan(tree, sizes, Request { ..request, limit: smallest })

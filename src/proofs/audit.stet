@@ -86,9 +86,10 @@ spec fn is_in_copy(plan: Plan, tree: Tree, path: [u8]) -> Bool {
 }
 
 // A lookup that should stand at `node` stands at one of its kind. If there's no such node, it has
-// met a null, or stands at a path that the source doesn't have.
+// met a null, or stands at a path that the source doesn't have or that isn't written.
 spec fn is_on_track(plan: Plan, tree: Tree, evidence: Evidence, real: [u8]?, node: Int?) -> Bool {
   path = real else return node is none
+  if node is none and plan.node_at(tree, path) is none { return true }
   kind_of(evidence.kinds, tree.node_at(path)) == kind_of(evidence.kinds, node)
     and (node is none or lists(evidence.visited, path) or is_in_copy(plan, tree, path))
 }
@@ -149,6 +150,8 @@ proof fn stays_on_track(plan: Plan, tree: Tree, evidence: Evidence, names: [Text
   parent_of_joined(path, name)
   if not has_folder(plan.items, path) { step_without_lines(plan, tree, path, name) }
 
+  has_only_source(plan, tree, path)
+  has_only_source(plan, tree, joined(path, name))
   node = tree.reaches(top, before) else return
   found = tree.node_at(path) else return
   same_children(tree, evidence.kinds, found, node, name)
@@ -196,9 +199,22 @@ proof fn step_from_folder(
   }
 
   parent_of_joined(path, name)
+  leads_to_nothing(plan, tree, joined(path, name), name)
   line = line_for(plan.table, path + ['/']) else return
   other = line.target else return
   parent_of_joined(other, name)
+  leads_to_nothing(plan, tree, joined(other, name), name)
+}
+
+// No line takes a path that the source lacks to anything that's written.
+proof fn leads_to_nothing(plan: Plan, tree: Tree, path: [u8], name: [u8]) {
+  require plan.writes_each_path_once(tree)
+  require plan.table.all(line => is_in_place(line, tree, plan.items))
+  claim if last_name(path) == name and is_name(name) and tree.node_at(path) is none {
+    redirected(plan.table, path) is not some(real) or plan.node_at(tree, real) is none
+  }
+
+  has_only_source(plan, tree, path)
 }
 
 // The path is an item, and all its entries are in a whole copy or are listed too.
