@@ -246,7 +246,7 @@ test "a huge blowup is brought under the limit, or refused with its exact size" 
   tree = doubling_chain(70, bytes: 1000)
   expect Case { tree }.plan(20_000).table.size == 67
   smallest = Nat.parse_decimal("1180591620717411303424003") else panic("it's a number")
-  _ = Case { tree, startup: [[]] }.plan(20_000) catch reason {
+  _ = Case { tree, startup: [[]] }.plan(20_000) catch Refusal(reason) {
     expect reason == :over_limit(smallest)
     return
   }

@@ -159,6 +159,7 @@ fn main() -> u8 {
         stop(refused, "the link {e.link} leads to {e.target}, which needs --outside")
       InvalidPath(e) => stop(failed, "{e.path}: a path has to be relative, with no .. in it")
       plan.Refusal(reason) => stop(refused, report.refusal(reason))
+      release.Clash(reason) => stop(refused, report.clash(reason))
       OutputInsideSource(_) => stop(refused, "the output can't be inside the source")
       NotFound(e) => stop(refused, "{e.path} isn't in the copy")
       json.Error(e) => stop(failed, "{aliases.file_name}: {e}")

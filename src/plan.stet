@@ -147,8 +147,6 @@ pub type Refusal =
   | startup_missing(path: Text)
   | startup_endless(path: Text)
   | over_limit(smallest: Nat)
-  | release_hides_path(name: Text)
-  | release_adds_path(name: Text)
 
 // Nothing but its limit can make such a request be refused.
 pub spec fn Request.is_valid(self, tree: Tree) -> Bool {

@@ -22,6 +22,9 @@ fn is_name(text: Str) -> Bool {
     and text.bytes.all(byte => byte.is_letter() or byte.is_digit() or byte is '.' | '-')
 }
 
+// How the entry would mislead a lookup.
+pub type Clash = hides_path(name: Text) | adds_path(name: Text)
+
 pub fn make_plan(
   tree: Tree,
   sizes: [Totals?],
@@ -45,6 +48,10 @@ pub fn make_plan(
 
   claim if succeeds { request.allows(result.size.bytes.value()) }
 
+  // A source with neither name at its top is never refused for a clash.
+  claim if fails Clash.hides_path(_) { tree.reaches(top, ["version"]) is not none }
+  claim if fails Clash.adds_path(_) { tree.reaches(top, [name]) is not none }
+
   entry = Alias { path: release_key, target: name }
   entry_bytes = Nat.from_u64(u64(entry.bytes()))
   room = request.limit.map(limit => limit.checked_sub(entry_bytes) else Nat.zero())
@@ -58,8 +65,8 @@ pub fn make_plan(
   table.insert(0, entry)
   chosen = plan.with_size(tree, sizes, unnamed.items, table)
   if not audit.passes_lookups(chosen, tree, matching.kinds_of(tree, sizes)) {
-    if tree.entry_named(top, release_key) is not none { fail Refusal.release_hides_path(name) }
-    if tree.entry_named(top, name) is not none { fail Refusal.release_adds_path(name) }
+    if tree.entry_named(top, release_key) is not none { fail Clash.hides_path(name) }
+    if tree.entry_named(top, name) is not none { fail Clash.adds_path(name) }
     panic("the plan differs from the source")
   }
 

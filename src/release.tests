@@ -36,10 +36,15 @@ test "a release adds its entry to the plan without it, unless that would mislead
   is_misleading = misleads(tree, Map.of(table, line => (line.path, line.target)), output, name)
 
   allowed = room.map(bytes => Nat.from_u64(bytes + u64("\n\"version\": \"{name}\",".size)))
-  chosen = make_plan(tree, sizes, Request { limit: allowed, startup }, name, false) catch reason {
-    expect is_misleading or reason == :over_limit(size.bytes)
-    expect is_misleading == (reason is :release_hides_path(_) | :release_adds_path(_))
-    expect is_misleading or (allowed is some(bytes) and size.bytes.compare(bytes) > 0)
+  chosen = make_plan(tree, sizes, Request { limit: allowed, startup }, name, false) catch failure {
+    match failure {
+      Clash(_) => expect is_misleading
+      Refusal(reason) => {
+        expect not is_misleading and reason == :over_limit(size.bytes)
+        expect allowed is some(bytes) and size.bytes.compare(bytes) > 0
+      }
+    }
+
     return
   }
 

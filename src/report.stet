@@ -4,6 +4,7 @@ import printf
 import ./aliases { Alias }
 import ./expansion
 import ./plan { Plan, Refusal }
+import ./release { Clash }
 import ./source { Source }
 import ./totals { Totals }
 import ./tree { top }
@@ -62,9 +63,9 @@ expect explain(Alias { path: "/", target: "shared" }) == "fallback: . -> shared"
 expect explain(Alias { path: "hi/", target: "" }) == "fallback: hi -> ."
 
 // A release's entry is the table's first, and isn't counted as aliased.
-pub fn decisions(plan: Plan, release: Text?) -> Text {
-  var report = if release is some(name) { line("version: {name}") } else { "" }
-  aliased = plan.table[Int(release is not none)..]
+pub fn decisions(plan: Plan, version: Text?) -> Text {
+  var report = if version is some(name) { line("version: {name}") } else { "" }
+  aliased = plan.table[Int(version is not none)..]
   for alias in aliased { report += line(explain(alias)) }
 
   report + line("output: {describe(plan.size)}, {aliased.size} aliased")
@@ -76,8 +77,13 @@ pub fn refusal(reason: Refusal) -> Text {
     :startup_missing(path) => "the startup path {path} isn't in the source"
     :startup_endless(path) => "the startup folder {shown(path)} has a loop in it, so it never ends"
     :over_limit(smallest) => "it can't fit: the smallest output has {counted(smallest, "byte")}"
-    :release_hides_path(name) =>
+  }
+}
+
+pub fn clash(reason: Clash) -> Text {
+  match reason {
+    :hides_path(name) =>
       "--release would hide the source's own version: the app would look for it at {name}"
-    :release_adds_path(name) => "--release would make the path version lead to the source's {name}"
+    :adds_path(name) => "--release would make the path version lead to the source's {name}"
   }
 }
