@@ -34,6 +34,7 @@ Build it with `stet release -o out/plaincopy`, and put out/ on your PATH.
 | `--limit SIZE` | The most bytes that the output's files may add up to, with the table. 1KB is 1,000 and 1KiB is 1,024. If it can't be met, the error gives the smallest limit that can. With no limit, only repeats that would never end are aliased. |
 | `--startup FILE` | The paths that have to be real, one on each line, from the top of the source. A folder stands for all that's in it. Empty lines and those that start with `#` are skipped. |
 | `--fallbacks` | Meets a limit in two more ways, which are described below. The app has to know the whole lookup. With no limit, it changes nothing. |
+| `--release NAME` | Puts the release's name in the table, as described below. NAME has 1 to 64 ASCII letters, digits, dots and hyphens, and starts with a letter or a digit. |
 | `--outside FOLDER` | Lets links lead into this folder too. It can be repeated. |
 
 The exit code is 1 if the request can't be met or `find` finds nothing. It's 2 for a malformed
@@ -68,6 +69,25 @@ Its table is:
 
 The table may not be the shortest possible, but it's never longer than without the option.
 
+## Naming the release
+
+With `--release 4.2.0`, the first example's report has `version: 4.2.0` after the full expansion,
+and ends with `output: 4 files, 5 folders, 52080 bytes, 2 aliased`. Its table is:
+
+    {
+    "version": "4.2.0",
+    "pictures": "hi/pictures",
+    "ta/pictures": "hi/pictures"
+    }
+
+The entry always comes first, even if nothing is aliased. Its bytes count toward the output and the
+limit, but it isn't counted as aliased.
+
+To the lookup below, that entry is an alias from the path `version` to the path `4.2.0`. So the
+request is refused if it would hide a `version` at the top of the source, or make `version` lead to
+a `4.2.0` there. Rename that file or folder, or in the second case the release. Those names are fine
+further down, and so is a `version` that links to a real `4.2.0`.
+
 ## Reading the table in the app
 
 aliases.json, at the top of the output, maps paths to real paths. The top folder is `""`. Open a
@@ -89,7 +109,8 @@ An aliased folder may also exist, with just the startup files in it, as ta/pictu
 ## What's proved
 
 These are about the plan, for any graph of files and folders. They start once the source has been
-read into that graph, and stop before anything is printed or copied. Without `--fallbacks`:
+read into that graph, and stop before anything is printed or copied. Without `--fallbacks` or
+`--release`:
 
 - Every path of the source leads to the same file or folder in the plan, by the lookup above. That
   includes paths that go around loops. `find` does the same lookup, once it has read the table.
@@ -120,6 +141,12 @@ any length: each file's path leads to the same file, each folder's to a folder, 
 to nothing but the table's own file. Startup paths are real, no path is planned twice, and nothing
 is planned that the source doesn't have at that path. Otherwise the run stops before it writes.
 
+With `--release`, it's proved that the table starts with the release's entry, that the predicted
+counts are exact with that entry, and that the bytes are within the limit. Startup paths are as sure
+as without it. **Checked on every plan with `--release`,** with the entry in the table: all the rest
+of the check above. Otherwise the run stops before it writes. It's proved that only a source with
+`version` or NAME at its top is refused for such a clash.
+
 Of the whole program: `plan` and `find` change no file. `write` changes the disk only through the
 library's call that saves a tree of plain files and folders, and never lets it replace anything.
 
@@ -140,3 +167,7 @@ that the search ends and passes its check, that a limit is met in no more lines 
 option, that no line is needless or could give way to a fallback, and the limit that a refusal
 gives. The tests try those on random trees, against a plain model that prices any table.
 test/languages.py times eight languages of 3,000 pictures, or as many as LANGUAGES and PICTURES say.
+
+With `--release`, these are only tested: which names are allowed, that a plan passes its check unless
+the entry would mislead a lookup, that the other lines are those for the rest of the limit, and the
+limit that a refusal gives.
