@@ -151,7 +151,6 @@ proof fn stays_on_track(plan: Plan, tree: Tree, evidence: Evidence, names: [Text
   if not has_folder(plan.items, path) { step_without_lines(plan, tree, path, name) }
 
   has_only_source(plan, tree, path)
-  has_only_source(plan, tree, joined(path, name))
   node = tree.reaches(top, before) else return
   found = tree.node_at(path) else return
   same_children(tree, evidence.kinds, found, node, name)
@@ -202,7 +201,6 @@ proof fn step_from_folder(
   leads_to_nothing(plan, tree, joined(path, name), name)
   line = line_for(plan.table, path + ['/']) else return
   other = line.target else return
-  parent_of_joined(other, name)
   leads_to_nothing(plan, tree, joined(other, name), name)
 }
 
