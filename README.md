@@ -168,6 +168,6 @@ option, that no line is needless or could give way to a fallback, and the limit 
 gives. The tests try those on random trees, against a plain model that prices any table.
 test/languages.py times eight languages of 3,000 pictures, or as many as LANGUAGES and PICTURES say.
 
-With `--release`, these are only tested: which names are allowed, that a plan passes its check unless
-the entry would mislead a lookup, that the other lines are those for the rest of the limit, and the
-limit that a refusal gives.
+With `--release`, these are only tested: which names are allowed, that a plan passes its check
+unless the entry would mislead a lookup, that the other lines are those for the rest of the limit,
+and the limit that a refusal gives.
