@@ -125,34 +125,33 @@ read into that graph, and stop before anything is printed or copied. Without `--
 - The predicted bytes are within the limit. If any choice of repeats to alias would meet the limit,
   the plan meets it, and no such choice has fewer aliases. If none would, the refusal gives the
   smallest size that any choice has.
-- Those choices take the aliases' targets as given, and alias only whole repeats. Other targets
-  could give a smaller table, and choosing them is only tested. All that can't be left out is one
-  path for each file and folder, the startup paths and the folders above them.
+- The only paths that have to be real are one for each file and folder, the startup paths and the
+  folders above them. Any other is part of a repeat, which is copied or aliased as a whole. Choosing
+  the path that an alias points to is only tested, and another could give a smaller table.
 - A plan is refused for nothing else but a startup path that's missing or leads to a loop, or a
   source that has its own aliases.json.
 - Working out the sizes and the plan always ends, and making the plan from the sizes never panics.
   It can still run out of memory.
 
-With `--fallbacks`, the predicted counts are proved to be exactly those of the planned copies and
-the table's file, and the bytes to be within the limit. The search for the plan isn't proved.
+With `--fallbacks` or `--release`, it's still proved that the predicted counts are exactly those of
+the planned copies and the table's file. With `--release`, the table is proved to start with the
+release's entry. With either, it isn't proved that a request is met whenever it could be.
 
-**Checked on every plan with `--fallbacks` and a limit,** by a check that's proved to cover paths of
-any length: each file's path leads to the same file, each folder's to a folder, and any other path
-to nothing but the table's own file. Startup paths are real, no path is planned twice, and nothing
-is planned that the source doesn't have at that path. Otherwise the run stops before it writes.
+**Checked on every plan with `--release`, or with `--fallbacks` and a limit,** by a check that's
+proved to cover paths of any length. If a plan fails, the run stops before it writes.
 
-With `--release`, it's proved that the table starts with the release's entry, that the predicted
-counts are exact with that entry, and that the bytes are within the limit. Startup paths are as sure
-as without it. **Checked on every plan with `--release`,** with the entry in the table: all the rest
-of the check above. Otherwise the run stops before it writes. It's proved that only a source with
-`version` or NAME at its top is refused for such a clash.
+- The predicted bytes are within the limit.
+- Each file's path leads to the same file, each folder's to a folder, and any other path to nothing
+  but the table's own file. That's with the release's entry in the table.
+- No path is planned twice, and nothing is planned that the source doesn't have at that path.
+- Startup paths are real. With `--release` alone, that's still proved.
 
 Of the whole program: `plan` and `find` change no file. `write` changes the disk only through the
 library's call that saves a tree of plain files and folders, and never lets it replace anything.
 
 **Checked on every write:** the bytes, files and folders that were written equal the prediction, and
 each copied file is still the one that was measured, by its inode, size and time. Otherwise there's
-no output.
+no output. Once the source has been read, a new file or a changed link in it isn't noticed.
 
 **Only tested:** reading the options, the startup list and the links on the disk, which links are
 named as loops, which path an alias points to, that the table's JSON reads back, the rest of `find`,
@@ -168,6 +167,6 @@ option, that no line is needless or could give way to a fallback, and the limit 
 gives. The tests try those on random trees, against a plain model that prices any table.
 test/languages.py times eight languages of 3,000 pictures, or as many as LANGUAGES and PICTURES say.
 
-With `--release`, these are only tested: which names are allowed, that a plan passes its check
-unless the entry would mislead a lookup, that the other lines are those for the rest of the limit,
-and the limit that a refusal gives.
+With `--release`, these are only tested: which names are allowed, that the other lines are those for
+the rest of the limit, the limit that a refusal gives, and that a plan fails its check only if the
+entry would mislead a lookup, which takes a `version` or NAME at the top of the source.
