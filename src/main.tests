@@ -229,6 +229,61 @@ test "aliases point to the language that needs the most of a folder at startup" 
   })
 }
 
+// As in README.md.
+const first_example: List<Str> = [
+  "pictures/logo.png = {"l".repeat(1000)}",
+  "pictures/sale.png = {"s".repeat(50_000)}",
+  "hi/pictures -> ../pictures",
+  "ta/pictures -> ../pictures",
+]
+
+test "a second startup list adds to the first" with scenarios {
+  with_source(first_example, () => {
+    write_file("a", "hi/pictures/logo.png")
+    write_file("b", "ta/pictures/logo.png")
+    result = run_command("write app out --limit 60KB --startup a --startup b")
+    expect result.stdout.ends_with("output: 4 files, 5 folders, 52060 bytes, 2 aliased\n")
+    expect exists("out/hi/pictures/logo.png") and exists("out/ta/pictures/logo.png")
+  })
+}
+
+test "a mistake in any startup list stops the run" with scenarios {
+  with_source(first_example, () => {
+    write_file("good", "ta/pictures")
+    write_file("hi", "hi/font\n")
+    write_file("ta", "ta/font\n")
+    write_file("empty", "# nothing yet\n")
+    for (lists, exit_code, message) in [
+      ("hi --startup good", 1, "the startup path hi/font isn't in the source"),
+      ("good --startup ta --startup empty", 1, "the startup path ta/font isn't in the source"),
+      ("ta --startup hi", 1, "the startup path ta/font isn't in the source"),
+      ("gone.txt --startup good", 2, "gone.txt: no such file or folder"),
+    ] {
+      result = run_command("write app out --fallbacks --limit 1MB --startup {lists}")
+      expect (result.exit_code, result.stderr) == (exit_code, "plaincopy: {message}\n")
+      expect result.stdout.lines().size == (if exit_code == 1 { 2 } else { 0 })
+      expect not exists("out")
+    }
+  })
+}
+
+test "an option that has one value is malformed if it's given twice" with scenarios {
+  (name, options) = each(
+    ("--limit", "--limit 100 --limit 1MB"),
+    ("--limit", "--limit 1MB --fallbacks --limit=1MB"),
+    ("--release", "--release 4.2.0 --release 4.2.0"),
+    ("--fallbacks", "--fallbacks --fallbacks"),
+  )
+  with_source(first_example, () => {
+    stderr = "plaincopy: {name} was given twice (see --help)\n"
+    for command in ["plan app", "write app out"] {
+      expect run_command("{command} {options}") == CommandResult { exit_code: 2, stderr }
+    }
+
+    expect not exists("out")
+  })
+}
+
 // The ticket's example. ta links to each shared file, and hi has its own g and no h.
 fn languages() -> List<Text> {
   var lines: List<Text> = ["hi/g = {"G".repeat(1000)}"]
@@ -414,9 +469,7 @@ test "a release is named in the report and in the table, and its bytes count" wi
 }
 
 test "a release's entry comes before the aliases, and isn't counted as one" with scenarios {
-  pictures = ["pictures/logo.png = {"l".repeat(1000)}", "pictures/sale.png = {"s".repeat(50_000)}"]
-  links: List<Str> = ["hi/pictures -> ../pictures", "ta/pictures -> ../pictures"]
-  with_source(pictures.map(line => line[..]) + links, () => {
+  with_source(first_example, () => {
     write_file("list", "hi/pictures/logo.png\nta/pictures/logo.png")
     stdout = """
       source: 2 files, 4 folders, 51000 bytes, 2 links
