@@ -247,6 +247,28 @@ test "a second startup list adds to the first" with scenarios {
   })
 }
 
+test "every path in every startup list is real, however they're shared out" (
+  lists: List<List<u8>>,
+  has_fallbacks: Bool,
+) with scenarios {
+  paths: List<Str> = ["hi/banners/sale", "hi/icons", "banners/sale", "icons/cart", "hi/dot"]
+  with_source(catalog, () => {
+    var options = "", all = List<Str>()
+    for number, picks in lists.first_items(4) {
+      listed = picks.first_items(2).map(pick => paths[Int(pick) % paths.size])
+      write_file("list{number}", listed.join("\n"))
+      options += " --startup list{number}"
+      all.extend(listed)
+    }
+
+    write_file("joined", all.join("\n"))
+    flags = if has_fallbacks { "--fallbacks --limit 2180" } else { "--limit 2180" }
+    result = run_command("write app out {flags}{options}")
+    expect result == run_command("plan app {flags} --startup joined")
+    expect result.exit_code == 1 or all.all(path => exists(system.any_path("out/{path}")))
+  })
+}
+
 test "a mistake in any startup list stops the run" with scenarios {
   with_source(first_example, () => {
     write_file("good", "ta/pictures")
