@@ -11,7 +11,7 @@
 1. Every path that reached a file before gives the same bytes afterward, directly or through the
    table.
 2. The bytes, files and folders that were predicted are exactly those that get written.
-3. A path that the app needs at startup is a real file, which opens without the table.
+3. Every path in every startup list is a real file, which opens without the table.
 4. The output is never over the size limit, and its table is no longer than that takes. With
    `--fallbacks` the table needn't be the shortest, but it's never longer than without.
 5. The output has only plain files and folders, and no loop makes a run go on forever.

@@ -32,13 +32,13 @@ Build it with `stet release -o out/plaincopy`, and put out/ on your PATH.
 | Option of `plan` and `write` | Meaning |
 |-|-|
 | `--limit SIZE` | The most bytes that the output's files may add up to, with the table. 1KB is 1,000 and 1KiB is 1,024. If it can't be met, the error gives the smallest limit that can. With no limit, only repeats that would never end are aliased. |
-| `--startup FILE` | The paths that have to be real, one on each line, from the top of the source. A folder stands for all that's in it. Empty lines and those that start with `#` are skipped. |
+| `--startup FILE` | The paths that have to be real, one on each line, from the top of the source. A folder stands for all that's in it. Empty lines and those that start with `#` are skipped. It can be repeated, and the lists then act as one, joined in order. |
 | `--fallbacks` | Meets a limit in two more ways, which are described below. The app has to know the whole lookup. With no limit, it changes nothing. |
 | `--release NAME` | Puts the release's name in the table, as described below. NAME has 1 to 64 ASCII letters, digits, dots and hyphens, and starts with a letter or a digit. |
 | `--outside FOLDER` | Lets links lead into this folder too. It can be repeated. |
 
 The exit code is 1 if the request can't be met or `find` finds nothing. It's 2 for a malformed
-argument or path, or if something can't be read or written.
+argument or path, for a second `--limit` or `--release`, or if something can't be read or written.
 
 ## Languages that link to each picture
 

@@ -40,7 +40,7 @@ type Command =
 
 data Options {
   limit: Limit?,            // the most bytes that the copy may have, such as 40MB or 38MiB
-  startup: cli.File?,       // a list of the paths that have to be real, one on each line
+  startup: List<cli.File>,  // a list of the paths that have to be real, one on each line
   outside: List<cli.File>,  // another folder that links may lead into
   fallbacks: Bool,          // also alias matching folders, and let a folder fall back on another
   release: release.Name?,   // a name for the table to give as its version, such as 4.2.0
@@ -93,7 +93,7 @@ fn predict(found: Source, options: Options) -> Plan {
 
   request = plan.Request {
     limit: options.limit.map(limit => Nat.from_u64(limit.bytes)),
-    startup: if options.startup is some(list) { read_startup(list.path()) } else { [] },
+    startup: options.startup.flat_map(list => read_startup(list.path())),
   }
 
   sizes = expansion.full_sizes(found.tree)
@@ -152,7 +152,7 @@ fn stop(exit_code: u8, message: Str) -> u8 {
 }
 
 fn main() -> u8 {
-  command = cli.read<Command>("plaincopy") catch e { return cli.report(e) }
+  command = cli.read<Command>("plaincopy", reject_repeats: true) catch e { return cli.report(e) }
   run(command) catch failure {
     return match failure {
       source.LinkLeadsOutside(e) =>

@@ -294,7 +294,6 @@ test "an option that has one value is malformed if it's given twice" with scenar
     ("--limit", "--limit 100 --limit 1MB"),
     ("--limit", "--limit 1MB --fallbacks --limit=1MB"),
     ("--release", "--release 4.2.0 --release 4.2.0"),
-    ("--fallbacks", "--fallbacks --fallbacks"),
   )
   with_source(first_example, () => {
     stderr = "plaincopy: {name} was given twice (see --help)\n"
