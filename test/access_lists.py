@@ -2,6 +2,7 @@
 """An access list opens no copy to the group. The simulated disk has no such lists."""
 import errno
 import os
+import random
 import shutil
 import struct
 import subprocess
@@ -30,6 +31,45 @@ def write():
     subprocess.run(command, check=True, stdout=subprocess.DEVNULL)
 
 
+FOLDERS = ["app", "app/a", "app/a/b", "art", "art/c"]
+FILES = ["app/one", "app/a/two", "app/a/b/three", "art/four", "art/c/five"]
+
+
+def check_drawn_rights(rng):
+    """The group and others can read a copy just if their rights let them read its original."""
+    for folder in FOLDERS:
+        os.mkdir(folder)
+    for path in FILES:
+        make_file(path)
+        os.symlink(f"../{path}", f"app/to_{os.path.basename(path)}")
+
+    rights = {}
+    for path in FOLDERS + FILES:
+        choices = [5, 5, 5, 7, 1, 4, 0] if path in FOLDERS else [4, 4, 6, 0]
+        group, others, user, mask = rng.choices(choices, k=4)
+        mode = (0o700 if path in FOLDERS else 0o600) | group << 3 | others
+        os.chmod(path, mode)
+        if rng.random() < 0.4:
+            set_list(path, mode, user, mask)
+            group &= mask & others
+        rights[path] = {3: group, 0: others}
+
+    write()
+    for path in FILES:
+        above = [folder for folder in FOLDERS if path.startswith(folder + "/")]
+        for shift in [3, 0]:
+            could = (rights["app"][shift] & 5 == 5 and rights[path][shift] & 4 != 0
+                     and all(rights[folder][shift] & 1 for folder in above))
+            copy = f"out/to_{os.path.basename(path)}"
+            assert (mode_at(copy) >> shift & 4 != 0) == could, (copy, oct(mode_at(copy)), rights)
+            if path.startswith("app/"):
+                assert mode_at("out" + path[3:]) == mode_at(copy)
+    for folder in FOLDERS[:3]:
+        assert rights[folder][3] & 1 or not mode_at("out" + folder[3:]) & 0o070, folder
+    for tree in ["app", "art", "out"]:
+        shutil.rmtree(tree)
+
+
 os.umask(0o022)
 os.mkdir("app")
 make_file("app/secret")
@@ -47,3 +87,7 @@ write()
 assert mode_at("out/secret") == 0o600, oct(mode_at("out/secret"))
 shutil.rmtree("app")
 shutil.rmtree("out")
+
+for seed in range(int(os.environ.get("ROUNDS", 200))):
+    print("seed", seed)
+    check_drawn_rights(random.Random(seed))
