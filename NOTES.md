@@ -17,6 +17,7 @@
 5. The output has only plain files and folders, and no loop makes a run go on forever.
 6. The output appears whole or not at all, and nothing that was already on the disk is changed.
 7. A path that reached nothing before reaches nothing afterward, unless it reaches the table's file.
+8. An access list opens no copy to the group.
 
 ## Other rules
 These were open questions, and the owner has settled them:
@@ -30,7 +31,8 @@ These were open questions, and the owner has settled them:
   room, at any limit.
 - Aliases don't point to the shortest path, so a limit can be refused that shorter targets would
   just meet.
-- A copy gets the group of whoever runs the program, as with `cp`.
+- A copy gets the group that any new file there would, as with `cp`. That's the group of the
+  output's parent if that folder has the setgid bit, and otherwise of whoever runs the program.
 - A folder that just has the same links as another is a repeat only with `--fallbacks`.
 - An entry's "target", when a folder picks the one to fall back on, is the path that its alias would
   point to. So a folder of links isn't fallen back on, unless startup makes its files real. A folder
@@ -87,6 +89,9 @@ The rest:
 - A copy stays executable or private if its original is, and a private source gives a private output.
   A folder that others may list but not enter counts as private. So does all that's in a private
   folder, unless it has a hard link in an open one, or that folder is above the source. Owners,
-  groups, times and attributes aren't kept.
+  groups, times, access lists and other attributes aren't kept.
+- Where a file or folder has an access list, its group counts as having only those of its rights
+  that others have too, also for what's inside it. A folder that the run may pass through but not
+  read can't be asked for its list, so it counts as having one.
 - In the table, a byte B of a name that isn't UTF-8 is written as the character U+10FE00 + B.
 - A file's own absolute path has to fit the system's 4,095 bytes. Paths of the output can be longer.

@@ -3,6 +3,7 @@
 import file_details
 import io
 import system
+import ./modes
 import ./tree { Entry, Node, Tree, top }
 
 // Where a node is on the disk, by an absolute path with no links in it, and what was seen there.
@@ -33,14 +34,8 @@ pub fn Source.would_hold(self, path: Path) -> Bool {
 // folder that's open to them.
 pub fn Source.mode_of(self, node: Size) -> Int {
   origin = @origins[node]
-  mode = read_mode(origin.path) & @masks[node]
+  mode = modes.read(disk_path(origin.path)) & @masks[node]
   if origin.stat.kind is :folder { mode & who_may_enter(mode) } else { mode }
-}
-
-fn read_mode(absolute: Str) -> Int {
-  path = disk_path(absolute)
-  metadata = file_details.metadata(path, follow: false) else fail io.error(path, :missing)
-  metadata.mode
 }
 
 // A mask that keeps the owner's rights, and those of the group and of others if they may enter.
@@ -175,7 +170,7 @@ fn Scan.mask_inside(edit self, folder: Str) -> Int {
   if is_within(@top_path, folder) { return 0o777 }
   if @mask_by_folder.get(folder) is some(known) { return known }
 
-  mask = who_may_enter(read_mode(folder)) & @mask_inside(folder_of(folder))
+  mask = who_may_enter(modes.read(disk_path(folder))) & @mask_inside(folder_of(folder))
   @mask_by_folder[folder] = mask
   mask
 }
