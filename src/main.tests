@@ -368,9 +368,9 @@ test "with fallbacks, startup paths are real, and are what lines point to" with 
   })
 }
 
-// Files of 1,000 bytes, one for each letter.
-fn files_in(folder: Str, letters: Str) -> List<Text> {
-  letters.char_list().map(name => "{folder}/{name} = {"x".repeat(1000)}")
+// One file for each letter.
+fn files_in(folder: Str, letters: Str, bytes: Size = 1000) -> List<Text> {
+  letters.char_list().map(name => "{folder}/{name} = {"x".repeat(bytes)}")
 }
 
 fn links_in(folder: Str, target: Str, letters: Str) -> List<Text> {
@@ -586,6 +586,28 @@ test "a release's entry takes the place of a null, which then costs nothing" wit
       == "\{\n\"version\": \"4.2.0\",\n\"/\": \"shared\",\n\"shared\": \"shared\"\n}\n"
     expect run_command("find out version").exit_code == 1
     expect run_command("find out shared/version") == CommandResult { stdout: "shared/version\n" }
+  })
+}
+
+test "with a release, fallbacks alias nothing where the plan without them doesn't" with scenarios {
+  source: List<List<Text>> = [
+    files_in("shared", "abcdefgh", 10) + links_in("hi", "shared", "abcdefgh"),
+    ["4.2.0 = {"x".repeat(100)}", "version -> 4.2.0"],
+  ]
+  with_parts(source, () => {
+    expect decisions("--release 4.2.0 --limit 283 {each("", "--fallbacks")}")
+      == ["version: 4.2.0", "output: 18 files, 3 folders, 283 bytes, 0 aliased"]
+  })
+}
+
+test "a release that's met without fallbacks doesn't clash with them" with scenarios {
+  source: List<List<Text>> = [
+    files_in("shared", "abcdefgh") + links_in("hi", "shared", "abcdefgh"),
+    ["cur = {"x".repeat(100)}", "4.2.0 -> cur"],
+  ]
+  with_parts(source, () => {
+    expect decisions("--release 4.2.0 --limit 8320 {each("", "--fallbacks")}").last()
+      == "output: 10 files, 3 folders, 8299 bytes, 9 aliased"
   })
 }
 
