@@ -8,10 +8,10 @@ import settings
 import sockets
 import system
 import ./aliases
-import ./compact
 import ./expansion
 import ./output
 import ./plan { Plan }
+import ./planner
 import ./release
 import ./report
 import ./source { Source }
@@ -98,14 +98,7 @@ fn predict(found: Source, options: Options) -> Plan {
 
   sizes = expansion.full_sizes(found.tree)
   io.write_stdout(report.findings(found, sizes[top]))
-  chosen = if options.release is some(name) {
-    release.make_plan(found.tree, sizes, request, name, options.fallbacks)
-  } else if options.fallbacks {
-    compact.make_plan(found.tree, sizes, request)
-  } else {
-    plan.make_plan(found.tree, sizes, request)
-  }
-
+  chosen = planner.make_plan(found.tree, sizes, request, options.release, options.fallbacks)
   io.write_stdout(report.decisions(chosen, options.release))
   chosen
 }
