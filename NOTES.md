@@ -1,11 +1,7 @@
 # Notes
 
 ## Open questions about the spec
-- **What should `--release` do if the source has `version`, or the release's name, at its top?** The
-  lookup reads the new entry as an alias from the path `version` to the path NAME. That would hide
-  the source's own `version` (rule 1), or make `version` reach what it didn't before (rule 7). Here
-  the rules win, and such a request is refused. A key that no lookup can ask for, such as
-  `/version`, would never clash.
+None.
 
 ## Rules that must always hold
 1. Every path that reached a file before gives the same bytes afterward, directly or through the
@@ -13,7 +9,8 @@
 2. The bytes, files and folders that were predicted are exactly those that get written.
 3. Every path in every startup list is a real file, which opens without the table.
 4. The output is never over the size limit, and its table is no longer than that takes. With
-   `--fallbacks` the table needn't be the shortest, but it's never longer than without.
+   `--fallbacks` the table needn't be the shortest, but a request that's met without the option is
+   met with it, in no more lines, whatever the other options.
 5. The output has only plain files and folders, and no loop makes a run go on forever.
 6. The output appears whole or not at all, and nothing that was already on the disk is changed.
 7. A path that reached nothing before reaches nothing afterward, unless it reaches the table's file.
@@ -39,6 +36,8 @@ These were open questions, and the owner has settled them:
   that startup makes real in several places counts as one.
 - A fallback replaces aliases that only loops need if that takes fewer lines, however high the limit
   is. With no limit, it doesn't.
+- The release's key is `version`, though the lookup reads that entry as an alias. A request in which
+  it would break rule 1 or 7 is refused.
 
 With `--fallbacks` and a limit:
 - Two folders match if they have the same names, each leading to the same file or to matching
@@ -48,9 +47,11 @@ With `--fallbacks` and a limit:
   the same names, the first in byte order on a tie. One that others fall back on has no fallback.
 - Each name that differs has a line: an alias, its own path, or `null`. The others aren't written,
   unless startup or another line needs them there.
-- A limit that's met without the option is met with it. Nothing is aliased or falls back that the
-  limit doesn't need, and no folder keeps aliases that its fallback would replace with fewer lines
-  within the limit. Of two tables that are as long, the one with fewer fallbacks is preferred.
+- Nothing is aliased or falls back that the limit doesn't need, and no folder keeps aliases that its
+  fallback would replace with fewer lines within the limit. Of two tables that are as long, the one
+  with fewer fallbacks is preferred.
+- If that plan is refused, or has more lines than the plan without the option, then the plan without
+  the option is used as it is.
 - A refusal gives the smallest limit that succeeds with the option.
 - 22 languages that link singly to 20,000 pictures take at most about twice as long to plan.
 
@@ -59,7 +60,8 @@ With `--release`:
   aliased. The other lines are chosen for what it leaves of the limit.
 - The request is refused just if the entry would break rule 1 or 7 in that plan. So it's met if
   `version` and NAME are the same real file or folder, or if there's no `version` and NAME isn't
-  written. No other choice of aliases is tried, and no files' bytes are compared.
+  written. No other choice of aliases is tried, except as rule 4 requires, and no files' bytes are
+  compared.
 - No key is written twice. If another line would have the key `version`, the entry takes its place.
   A `null` that's replaced costs nothing. A line for the source's own `version` is still priced
   when the lines are chosen, so such a source may get more aliases than its limit needs.

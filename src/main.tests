@@ -611,6 +611,18 @@ test "a release that's met without fallbacks doesn't clash with them" with scena
   })
 }
 
+test "a refusal with fallbacks gives the smallest limit, even if it takes none" with scenarios {
+  source: List<List<Text>> = [
+    files_in("shared", "ab") + ["a -> shared/a", "b -> shared/b", "shared/version -> ../4.2.0"],
+    ["4.2.0 = {"x".repeat(1000)}", "version -> 4.2.0"],
+  ]
+  with_parts(source, () => {
+    expect run_command("plan app --release 4.2.0 --fallbacks --limit 3084").exit_code == 0
+    expect run_command("plan app --release 4.2.0 --fallbacks --limit 3083").stderr
+      == "plaincopy: it can't fit: the smallest output has 3084 bytes\n"
+  })
+}
+
 test "a startup path that can't be made real is refused" with scenarios {
   with_source(shop, () => {
     for (path, exit_code, message) in [

@@ -1,7 +1,7 @@
 // Makes the plan for a request with all its options.
 import ./compact
 import ./expansion
-import ./plan { Plan, Request }
+import ./plan { Plan, Refusal, Request }
 import ./release
 import ./totals { Totals }
 import ./tree { Tree }
@@ -16,11 +16,24 @@ pub fn make_plan(
   proved require expansion.are_full_sizes(sizes, tree)
 
   // A request that's met without `--fallbacks` is met with it, in no more lines.
-  claim if (some(attempt(tree, sizes, request, version, false)) catch _ { none }) is some(plain) {
-    succeeds and result.table.size <= plain.table.size
+  claim if (some(attempt(tree, sizes, request, version, false)) catch _ { none }) is some(other) {
+    succeeds and result.table.size <= other.table.size
   }
 
-  attempt(tree, sizes, request, version, has_fallbacks)
+  if not has_fallbacks or request.limit is none {
+    return attempt(tree, sizes, request, version, false)
+  }
+
+  // The search doesn't know all that a finished plan is judged by, so the plain one may still win.
+  plain = attempt(tree, sizes, request, version, false) catch refusal {
+    return attempt(tree, sizes, request, version, true) catch Refusal.over_limit(smallest) {
+      if refusal is Refusal(:over_limit(other)) and other.compare(smallest) < 0 { fail refusal }
+      fail Refusal.over_limit(smallest)
+    }
+  }
+
+  compacted = attempt(tree, sizes, request, version, true) catch _ { return plain }
+  if compacted.table.size <= plain.table.size { compacted } else { plain }
 }
 
 fn attempt(

@@ -2,7 +2,6 @@ import big { Nat }
 import random { Rng }
 import ./fixtures { Mimicry }
 import ./outcome { bytes_of, pick_startup }
-import ./plan { Refusal }
 import ./tree { Entry }
 
 data Case { tree: Tree, startup: List<List<Text>>, version: release.Name? }
