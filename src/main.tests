@@ -464,6 +464,42 @@ test "a copy of a matching folder keeps its own mode" with scenarios {
   })
 }
 
+// The private folder draft, and hi, each link to three of the four shared files.
+fn with_private_draft(scene: fn()) {
+  source: List<List<Text>> = [
+    files_in("shared", "abcd"),
+    links_in("draft", "shared", "abc"),
+    links_in("hi", "shared", "abc"),
+  ]
+  with_parts(source, () => {
+    main_host().run_function(() => file_details.chmod("app/draft", 0o700))
+    scene()
+  })
+}
+
+test "an open folder isn't aliased to a private one that matches it" with scenarios {
+  with_private_draft(() => {
+    expect decisions("--limit 7100 {each("", "--fallbacks")}") == [
+      "alias: hi/a -> shared/a",
+      "alias: hi/b -> shared/b",
+      "alias: hi/c -> shared/c",
+      "output: 8 files, 4 folders, 7063 bytes, 3 aliased",
+    ]
+  })
+}
+
+test "a table that leads an open path into a private folder is refused" with scenarios {
+  with_private_draft(() => {
+    write_file("list", "draft/a")
+    result = run_command("{each("plan app", "write app out")} --startup list --limit 4200")
+    expect result.exit_code == 1 and result.stdout.lines().size == 2 and not exists("out")
+    expect result.stderr
+      == "plaincopy: the table would keep the group or others from files that "
+        + "they could read as copies: hi/a leads into the private folder draft; "
+        + "shared/a leads into the private folder draft\n"
+  })
+}
+
 test "a release is named in the report and in the table, and its bytes count" with scenarios {
   (options, name, bytes) = each(
     ("", "4.2.0", 223),
