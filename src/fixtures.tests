@@ -4,7 +4,7 @@ import io
 import random { Rng }
 import system
 import ./totals { Totals }
-import ./tree { Entry, Node, Tree }
+import ./tree { Entry, Node, Tree, child_path }
 
 // Makes a tree in the folder app. Each line is "folder/", "link -> target" or "file = contents".
 pub fn make_source(lines: [Str]) {
@@ -24,6 +24,50 @@ fn with_parents(path: Str) -> Path {
   if path.cut_last('/') is (parent, some(_)) { io.make_folders(system.any_path("app/{parent}")) }
   system.any_path("app/{path}")
 }
+
+// Makes a tree that has nothing outside it in the folder app. Returns each node's own path there.
+pub fn make_source_of(tree: Tree) -> List<Text> {
+  var paths: List<Text> = List.filled(tree.nodes.size, ""), waiting: List<Size> = [0]
+  while waiting.pop() is some(node) {
+    for entry in tree.nodes[node].entries().filter(entry => not entry.is_link) {
+      paths[entry.node] = child_path(paths[node], entry.name)
+      waiting.push(entry.node)
+    }
+  }
+
+  var lines = List<Text>()
+  for node, path in paths {
+    match tree.nodes[node] {
+      :file(bytes) => lines.push("{path} = {"x".repeat(Size(bytes))}")
+      :folder(_) => if node > 0 { lines.push("{path}/") }
+    }
+
+    for entry in tree.nodes[node].entries().filter(entry => entry.is_link) {
+      lines.push("{child_path(path, entry.name)} -> /here/app/{paths[entry.node]}")
+    }
+  }
+
+  make_source(lines.map(line => line[..]))
+  paths
+}
+
+pub fn mode_at(path: Path) -> Int? { file_details.metadata(path, follow: false)?.mode }
+
+// Whether the modes of the folders above it let the group (`shift` is 3) or others (0) get to this
+// path, and its own mode gives them the right `last`.
+pub fn has_right(path: Str, shift: Int, last: Int) -> Bool {
+  names = path.split('/').list()
+  every depth in 1..=names.size {
+    needed = if depth == names.size { last } else { 0o1 }
+    mode_at(system.any_path(names[..depth].join("/"))) is some(mode)
+      and ((mode >> shift) & needed) != 0
+  }
+}
+
+pub fn can_read(path: Str, shift: Int) -> Bool { has_right(path, shift, 0o4) }
+
+pub const folder_modes = [0o755, 0o755, 0o750, 0o705, 0o700, 0o744, 0o711]
+pub const file_modes = [0o644, 0o644, 0o640, 0o600]
 
 // A recipe for a small tree. Each step adds a name to a folder, and numbers that pick a folder or a
 // node wrap around. A file or a folder that's outside is first reached by a link.

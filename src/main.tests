@@ -1,11 +1,16 @@
 // These tests run the real main on a simulated machine.
 import file_details
 import io
+import random
 import server/scenarios {
   CommandResult, check_all_or_nothing, check_concurrent, main_host, read_file, run_command,
   write_file,
 }
-import ./fixtures { make_source }
+import ./fixtures {
+  Mimicry, can_read, file_modes, folder_modes, has_right, make_source, make_source_of,
+}
+import ./outcome { needed_at_startup, pick_startup, short_paths }
+import ./tree { Tree, child_path }
 
 fn with_source(lines: [Str], scene: fn()) {
   scenarios.run(main, autostart: false, () => {
@@ -497,6 +502,60 @@ test "a table that leads an open path into a private folder is refused" with sce
       == "plaincopy: the table would keep the group or others from files that "
         + "they could read as copies: hi/a leads into the private folder draft; "
         + "shared/a leads into the private folder draft\n"
+  })
+}
+
+// Whoever has a right to each original on a file's path could read its copy. They have to be able
+// to read what the app opens for that path.
+fn check_readers(tree: Tree, originals: [Text], startup: [List<Text>]) {
+  targets = aliases.decode(io.read("out/aliases.json"))
+  direct = needed_at_startup(tree, startup)
+  for (names, node) in short_paths(tree) {
+    if tree.nodes[node] is :folder(_) { continue }
+    path = names.join("/")
+    real = if direct.has(path) { path } else { aliases.resolve(targets, names) else panic("lost") }
+    for shift in [3, 0] {
+      could_read = can_read("app", shift) and every depth in 1..=names.size {
+        original = originals[tree.follow(names[..depth]) else panic("it's in the tree")]
+        has_right(child_path("app", original), shift, if depth < names.size { 0o1 } else { 0o4 })
+      }
+
+      expect not could_read or can_read("out/{real}", shift)
+    }
+  }
+}
+
+test "the table takes no file from someone who could read its copy" (seed: u64) with scenarios {
+  var rng = random.new(seed)
+  tree = Mimicry.drawn(edit rng).tree()
+  startup = pick_startup(tree, rng.bytes(Size(rng.below(3))))
+  with_source([], () => {
+    originals = main_host().run_function(() => make_source_of(tree))
+    for node, path in originals {
+      mode = if tree.nodes[node] is :file(_) {
+        file_modes[rng.below(4)]
+      } else {
+        folder_modes[rng.below(if node == 0 { 4 } else { 7 })]
+      }
+
+      main_host().run_function(() => file_details.chmod(system.any_path("app/{path}"), mode))
+    }
+
+    write_file("list", startup.map(names => "./{names.join("/")}").join("\n"))
+    stored = tree.nodes.sum(node => if node is :file(bytes) { Int(bytes) } else { 0 })
+    options = "--startup list --limit {stored + rng.below(2000)}"
+    var is_met = false
+    for flag in ["", "--fallbacks"] {
+      if run_command("write app out {options} {flag}").exit_code == 0 {
+        is_met = true
+        main_host().run_function(() => {
+          check_readers(tree, originals, startup)
+          io.remove_tree("out")
+        })
+      } else {
+        expect not is_met and not exists("out")
+      }
+    }
   })
 }
 

@@ -2,7 +2,7 @@ import sim
 import system { FakeDisk }
 import tasks
 import ./expansion
-import ./fixtures { make_source }
+import ./fixtures { can_read, file_modes, folder_modes, make_source, mode_at }
 import ./plan { Request, make_plan }
 import ./source { scan }
 
@@ -45,8 +45,6 @@ test "an output that differs from its prediction is never put in place" {
   expect tasks.isolated(() => write(found, wrong, "out")) fails tasks.StopReport { .. }
   expect not io.exists("out")
 }
-
-fn mode_at(path: Path) -> Int? { file_details.metadata(path, follow: false)?.mode }
 
 test "what's private or executable stays so" {
   make_source(["run = x", "secret = x", "plain = x", "inner/", "link -> inner"])
@@ -91,20 +89,6 @@ test "a link doesn't open up what's in a private folder" {
   write_after(() => {})
   expect mode_at("out/hi/sale") == 0o600
 }
-
-// Whether the file's own mode and those of the folders above it let in the group (`shift` is 3) or
-// others (0).
-fn can_read(path: Str, shift: Int) -> Bool {
-  names = path.split('/').list()
-  every depth in 1..=names.size {
-    needed = if depth == names.size { 0o4 } else { 0o1 }
-    mode_at(system.any_path(names[..depth].join("/"))) is some(mode)
-      and ((mode >> shift) & needed) != 0
-  }
-}
-
-const folder_modes = [0o755, 0o755, 0o750, 0o705, 0o700, 0o744, 0o711]
-const file_modes = [0o644, 0o644, 0o640, 0o600]
 
 test "a copy can be read by just those who can read its original by some name" (picks: [u8; 8]) {
   make_source([
