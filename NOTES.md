@@ -1,7 +1,9 @@
 # Notes
 
 ## Open questions about the spec
-None.
+- **Should a refusal for size give a limit whose table is safe?** It gives the smallest output's
+  size. A request with that limit is still refused if its table would break rule 9. Finding the
+  smallest safe one would mean trying other aliases.
 
 ## Rules that must always hold
 1. Every path that reached a file before gives the same bytes afterward, directly or through the
@@ -15,6 +17,7 @@ None.
 6. The output appears whole or not at all, and nothing that was already on the disk is changed.
 7. A path that reached nothing before reaches nothing afterward, unless it reaches the table's file.
 8. An access list opens no copy to the group.
+9. The table takes no file from someone who could read its copy.
 
 ## Other rules
 These were open questions, and the owner has settled them:
@@ -52,7 +55,7 @@ With `--fallbacks` and a limit:
   with fewer fallbacks is preferred.
 - If that plan is refused, or has more lines than the plan without the option, then the plan without
   the option is used as it is.
-- A refusal gives the smallest limit that succeeds with the option.
+- A refusal gives the smallest limit that succeeds with the option, unless rule 9 refuses that one.
 - 22 languages that link singly to 20,000 pictures take at most about twice as long to plan.
 
 With `--release`:
@@ -95,5 +98,8 @@ The rest:
 - Where a file or folder has an access list, its group counts as having only those of its rights
   that others have too, also for what's inside it. A folder that the run may pass through but not
   read can't be asked for its list, so it counts as having one.
+- Rule 9 goes by the modes that the copies are given, whatever the umask is. Only the path that a
+  lookup ends at counts, and not those that it passes through. A startup path can't be taken, since
+  it's opened directly. The error names up to five aliased paths, each with its private folder.
 - In the table, a byte B of a name that isn't UTF-8 is written as the character U+10FE00 + B.
 - A file's own absolute path has to fit the system's 4,095 bytes. Paths of the output can be longer.

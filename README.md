@@ -67,7 +67,8 @@ Its table is:
     "ta": "shared"
     }
 
-The table may not be the shortest possible, but it's never longer than without the option.
+The table may not be the shortest possible. But a request that's met without the option is met with
+it, in no more lines.
 
 ## Naming the release
 
@@ -87,6 +88,16 @@ To the lookup below, that entry is an alias from the path `version` to the path 
 request is refused if it would hide a `version` at the top of the source, or make `version` lead to
 a `4.2.0` there. Rename that file or folder, or in the second case the release. Those names are fine
 further down, and so is a `version` that links to a real `4.2.0`.
+
+## Private folders
+
+A copy is as private as its original, and no folder is opened up. So an alias that leads into a
+private folder could keep the group or others from a file that they could read had it been copied.
+`plan` and `write` refuse such a table, and name the aliased path and the private folder.
+
+No other aliases are tried, except that `--fallbacks` uses the plan without the option if that one
+is safe. So a request can be refused that other aliases would meet, even at the smallest limit that
+an error gave. Raise the limit, list the aliased path for startup, or open the folder yourself.
 
 ## Reading the table in the app
 

@@ -12,6 +12,7 @@ import ./expansion
 import ./output
 import ./plan { Plan }
 import ./planner
+import ./privacy
 import ./release
 import ./report
 import ./source { Source }
@@ -98,7 +99,9 @@ fn predict(found: Source, options: Options) -> Plan {
 
   sizes = expansion.full_sizes(found.tree)
   io.write_stdout(report.findings(found, sizes[top]))
-  chosen = planner.make_plan(found.tree, sizes, request, options.release, options.fallbacks)
+  audiences = found.audiences()
+  chosen =
+    planner.make_plan(found.tree, sizes, request, options.release, audiences, options.fallbacks)
   io.write_stdout(report.decisions(chosen, options.release))
   chosen
 }
@@ -153,6 +156,7 @@ fn main() -> u8 {
       InvalidPath(e) => stop(failed, "{e.path}: a path has to be relative, with no .. in it")
       plan.Refusal(reason) => stop(refused, report.refusal(reason))
       release.Clash(reason) => stop(refused, report.clash(reason))
+      privacy.ShutOut(e) => stop(refused, report.shut_out(e))
       OutputInsideSource(_) => stop(refused, "the output can't be inside the source")
       NotFound(e) => stop(refused, "{e.path} isn't in the copy")
       json.Error(e) => stop(failed, "{aliases.file_name}: {e}")

@@ -505,6 +505,21 @@ test "a table that leads an open path into a private folder is refused" with sce
   })
 }
 
+test "a lookup may pass through a private folder, if it ends in an open one" with scenarios {
+  with_private_draft(() => {
+    expect table_at(4100) == ["fallback: draft -> shared", "absent: draft/d", "alias: hi -> draft"]
+  })
+}
+
+test "an alias into a private folder is fine if it takes a file from nobody" with scenarios {
+  with_private_draft(() => {
+    (path, mode) = each(("app/shared/a", 0o600), ("app", 0o700), ("app/draft", 0o711))
+    main_host().run_function(() => file_details.chmod(system.any_path(path), mode))
+    write_file("list", "draft/a")
+    expect decisions("--startup list --limit 4200").has("alias: shared/a -> draft/a")
+  })
+}
+
 // Whoever has a right to each original on a file's path could read its copy. They have to be able
 // to read what the app opens for that path.
 fn check_readers(tree: Tree, originals: [Text], startup: [List<Text>]) {

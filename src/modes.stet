@@ -17,6 +17,11 @@ pub fn read(path: Path) -> Int {
   of_open(file.handle, mode, path)
 }
 
+// The same, for a folder that's open already.
+pub fn of_folder(folder: io.Folder, path: Path) -> Int {
+  of_open(folder.handle, file_details.metadata_of(folder).mode, path)
+}
+
 fn of_open(handle: system.OpenFile, mode: Int, path: Path) -> Int {
   match FileInfo.get_attribute(handle, "system.posix_acl_access") {
     :ok(list) => with_list(mode, group_rights(list) else fail io.error(path, :invalid))

@@ -4,6 +4,7 @@ import printf
 import ./aliases { Alias }
 import ./expansion
 import ./plan { Plan, Refusal }
+import ./privacy { ShutOut }
 import ./release { Clash }
 import ./source { Source }
 import ./totals { Totals }
@@ -86,4 +87,18 @@ pub fn clash(reason: Clash) -> Text {
       "--release would hide the source's own version: the app would look for it at {name}"
     :adds_path(name) => "--release would make the path version lead to the source's {name}"
   }
+}
+
+// A private folder may be the target of thousands of lines.
+const most_paths_named = 5
+
+pub fn shut_out(reason: ShutOut) -> Text {
+  paths = reason.folders.keys().sorted()
+  var named = paths.first_items(most_paths_named).map(path => {
+    "{path} leads into the private folder {reason.folders[path]}"
+  })
+
+  if paths.size > named.size { named.push("and there are more") }
+  "the table would keep the group or others from files that they could read as copies: "
+    + named.join("; ")
 }

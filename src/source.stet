@@ -4,6 +4,7 @@ import file_details
 import io
 import system
 import ./modes
+import ./privacy { Audience }
 import ./tree { Entry, Node, Tree, top }
 
 // Where a node is on the disk, by an absolute path with no links in it, and what was seen there.
@@ -19,8 +20,15 @@ pub table Defect | message: Str {
 pub data LeftOut { path: Text, defect: Defect }
 
 // `origins` and `masks` have an item for each of the tree's nodes. A mask has the mode bits of
-// those who can get through the folders above the node, by any of its hard links.
-pub data Source { tree: Tree, origins: List<Origin>, masks: List<Int>, left_out: List<LeftOut> }
+// those who can get through the folders above the node, by any of its hard links. `everywhere`
+// has those of whoever can get into every folder.
+pub data Source {
+  tree: Tree,
+  origins: List<Origin>,
+  masks: List<Int>,
+  everywhere: Int,
+  left_out: List<LeftOut>,
+}
 
 // The node's own path, as a message shows it.
 pub fn Source.path_of(self, node: Size) -> Text { below(@origins[top].path, @origins[node].path) }
@@ -36,6 +44,26 @@ pub fn Source.mode_of(self, node: Size) -> Int {
   origin = @origins[node]
   mode = modes.read(disk_path(origin.path)) & @masks[node]
   if origin.stat.kind is :folder { mode & who_may_enter(mode) } else { mode }
+}
+
+// Of the group and others, those who can get into the output but not into all of its folders. For
+// anyone else it doesn't matter where a file is, and most sources need no more modes read.
+pub fn Source.audiences(self) -> List<Audience> {
+  top_mode = @mode_of(top)
+  classes = [0o070, 0o007].filter(class => {
+    (top_mode & class & 0o044) != 0 and (@everywhere & class) == 0
+  })
+
+  if classes.is_empty() { return [] }
+
+  rights = List.filled_by(@origins.size, node => {
+    @mode_of(node) & (if @origins[node].stat.kind is :folder { 0o011 } else { 0o044 })
+  })
+
+  var audiences =
+    classes.map(class => Audience { is_open: rights.map(bits => (bits & class) != 0) })
+  audiences.dedup()
+  audiences
 }
 
 // A mask that keeps the owner's rights, and those of the group and of others if they may enter.
@@ -70,6 +98,7 @@ type Scan {
   allowed_folders: List<Text>,
   origins: List<Origin> = [],
   masks: List<Int> = [],
+  everywhere: Int = 0o777,
   node_by_identity: Map<Identity, Size> = Map(),
   mask_by_folder: Map<Text, Int> = Map(),
   left_out: List<LeftOut> = [],
@@ -99,6 +128,7 @@ pub fn scan(folder: Path, outside: [Path] = []) -> Source {
     tree: Tree { nodes },
     origins: state.origins,
     masks: state.masks,
+    everywhere: state.everywhere,
     left_out: state.left_out,
   }
 }
@@ -109,6 +139,10 @@ fn Scan.read_folder(edit self, origin: Origin) -> List<Entry> {
   if not (folder.stat() is some(stat) and stat.is_same_file(origin.stat)) {
     fail io.error(path, :changed)
   }
+
+  mask = who_may_enter(modes.of_folder(folder, path)) & @mask_inside(folder_of(origin.path))
+  @mask_by_folder[origin.path] = mask
+  @everywhere &= mask
 
   var entries = List<Entry>()
   for listed in folder.list() {
