@@ -1,0 +1,63 @@
+#!/usr/bin/env python3
+"""With --fallbacks, one startup path at most doubles the time that planning takes."""
+import os
+import resource
+import shutil
+import subprocess
+
+PICTURES = int(os.environ.get("PICTURES", 20_000))
+
+
+def make(path, size):
+    os.makedirs(os.path.dirname(f"app/{path}"), exist_ok=True)
+    with open(f"app/{path}", "wb") as file:
+        file.truncate(size)
+
+
+def link(folder, target):
+    os.makedirs(f"app/{folder}", exist_ok=True)
+    os.symlink(os.path.abspath(f"app/{target}"), f"app/{folder}/{os.path.basename(target)}")
+
+
+def add_languages(count):
+    """Each has a file of its own, and links to every name in shared."""
+    for number in range(count):
+        make(f"l{number}/own", 100)
+        for name in os.listdir("app/shared"):
+            link(f"l{number}", f"shared/{name}")
+
+
+def plan(*options):
+    """Returns the processor's time, which other work hardly changes, and the report's last line."""
+    before = resource.getrusage(resource.RUSAGE_CHILDREN)
+    command = [os.environ["PROGRAM"], "plan", "app", "--fallbacks", *options]
+    report = subprocess.run(command, check=True, stdout=subprocess.PIPE, text=True).stdout
+    after = resource.getrusage(resource.RUSAGE_CHILDREN)
+    seconds = after.ru_utime + after.ru_stime - before.ru_utime - before.ru_stime
+    return seconds, report.splitlines()[-1]
+
+
+def check_speed(shape, startup, limit):
+    """Returns the last line of the report with the startup paths."""
+    with open("list", "w") as file:
+        file.writelines(f"{path}\n" for path in startup)
+    for _ in range(3):
+        plain, _ = plan("--limit", str(limit))
+        with_path, output = plan("--limit", str(limit), "--startup", "list")
+        print(f"{shape}: {plain:.2f} s, and {with_path:.2f} s with the startup path")
+        if with_path <= 2 * plain:
+            shutil.rmtree("app")
+            return output
+    raise AssertionError(f"{shape}: too slow three times")
+
+
+# The ticket's shop, with a folder for each product that has just a link to its picture.
+for number in range(PICTURES):
+    make(f"shared/pictures/p{number}", 5000)
+    link(f"products/{number}", f"shared/pictures/p{number}")
+for number in range(10):
+    make(f"shared/font{number}", 9_000_000)
+add_languages(22)
+output = check_speed("the shop", ["l0/pictures/p0"], PICTURES * 7500 + 200_000_000)
+expected = "output: 40034 files, 20027 folders, 290008053 bytes, 44 aliased"
+assert PICTURES != 20_000 or output == expected, output
