@@ -1,5 +1,6 @@
 #!/usr/bin/env python3
 """With --fallbacks, one startup path at most doubles the time that planning takes."""
+import itertools
 import os
 import resource
 import shutil
@@ -61,3 +62,29 @@ add_languages(22)
 output = check_speed("the shop", ["l0/pictures/p0"], PICTURES * 7500 + 200_000_000)
 expected = "output: 40034 files, 20027 folders, 290008053 bytes, 44 aliased"
 assert PICTURES != 20_000 or output == expected, output
+
+# However the pictures are kept, and whichever change the search tries for each of many folders.
+# A store falls back on shared, and is tried with aliases in place of that.
+LAYOUTS = {
+    "one folder": lambda number: f"pictures/p{number}",
+    "two folders in turn": lambda number: f"{['banners', 'pictures'][number % 2]}/p{number}",
+    "a folder for each": lambda number: f"pictures/{number}/p",
+    "below three icons": lambda number: f"pictures/all/p{number}",
+}
+for (layout, path_of), askers in itertools.product(LAYOUTS.items(), ["products", "stores"]):
+    count = PICTURES // 2
+    icons = [f"pictures/icon{number}" for number in range(3)]
+    for number in range(count):
+        make(f"shared/{path_of(number)}", 5000)
+    for icon in icons:
+        make(f"shared/{icon}", 1000)
+    os.symlink("icon0", "app/shared/pictures/default")
+    for number in range(3):
+        make(f"shared/font{number}", 90_000_000)
+    add_languages(count // 3 if askers == "stores" else 3)
+    for number in range(count if askers == "products" else 0):
+        make(f"products/{number}/text", 10)
+        for path in [path_of(number)] if layout.endswith(("folder", "turn")) else icons:
+            link(f"products/{number}", f"shared/{path}")
+    startup = [f"l0/{path_of(0)}", f"l0/{path_of(1)}"]
+    check_speed(f"{layout}, for {askers}", startup, 270_000_000 + count * (12_000 if askers == "products" else 7000))
