@@ -1,8 +1,12 @@
 // A choice of aliases and fallbacks that knows its exact cost after each change, and can undo it.
 //
 // Savings don't just add up here. A home whose name falls back is written only while some line
-// points to it. So each place counts the ways that a lookup can get to it, its *visits*, and only
-// what has a visit costs anything, apart from the startup paths.
+// points to it. Only a place that a lookup can get to, which is *visited*, costs anything, apart
+// from the startup paths.
+//
+// The search may try thousands of changes that each visit the same huge folder. So a change has to
+// take time for the lines that come and go, and not for the files. A place that a lookup gets to
+// just by its own path is *carried* by its folder, which keeps a total for all that it carries.
 import big { Nat }
 import ./aliases { Alias }
 import ./audit { Evidence }
@@ -20,8 +24,6 @@ pub fn Cost.bytes(self) -> Nat { @file_bytes.add(Nat.from_u64(u64(@table_bytes))
 // What's known of a place before anything is chosen.
 data Facts {
   children: List<Size>,
-  // What a visit adds to the files' bytes, or none if its copy would never end.
-  copy_bytes: Nat?,
   // The lengths of its line as an alias, and as its own path.
   alias_bytes: Int,
   own_bytes: Int,
@@ -29,7 +31,7 @@ data Facts {
   is_endless: Bool = false,
 }
 
-type Change = alias(Size) | fallback(Size) | visit(place: Size, count: Int)
+type Change = alias(Size) | fallback(Size) | pointer(place: Size, count: Int)
 
 pub type Draft {
   pub readonly layout: Layout,
@@ -41,8 +43,13 @@ pub type Draft {
   facts: List<Facts>,
   // For each place, how many folders fall back on it.
   dependents: List<Int>,
-  visits: List<Int>,
-  // The visits that a change has yet to add or take away.
+  // How many lines of visited folders lead to it. One that's always visited has one more.
+  pointers: List<Int>,
+  // What a visit adds to the files' bytes, for the place and all that it carries.
+  loads: List<Nat>,
+  // Its entries that have a line, or that it carries and that have lines in them.
+  with_lines: List<Set<Size>>,
+  // The pointers that a change has yet to add or take away.
   pending: List<(Size, Int)> = [],
   history: List<Change> = [],
 }
@@ -59,14 +66,16 @@ pub fn Draft.new(
   proved require layout.places.all(place => layout.homes.get(place.node) is some(some(_)))
 
   homes = layout.targets()
-  var facts = List.filled_by(homes.size, id => facts_of(tree, sizes, layout, id, homes[id]))
-  var file_bytes = Nat.zero()
+  var facts = List.filled_by(homes.size, id => facts_of(tree, layout, id, homes[id]))
+  var file_bytes = Nat.zero(), loads = facts.map(_ => Nat.zero())
   for id, place in layout.places {
-    bytes = facts[id].copy_bytes
+    if place.is_kept() and tree.nodes[place.node] is :folder(_) { continue }
+    size = sizes[place.node]
     if place.is_startup {
-      file_bytes = file_bytes.add(bytes else panic("a startup path has no loop"))
-      facts[id].copy_bytes = Nat.zero()
-    } else if bytes is none {
+      file_bytes = file_bytes.add(size?.bytes else panic("a startup path has no loop"))
+    } else if size is some(totals) {
+      loads[id] = totals.bytes
+    } else {
       facts[place.branch].is_endless = true
     }
   }
@@ -79,23 +88,45 @@ pub fn Draft.new(
     is_aliased: layout.places.map(place => aliased.has(place.path)),
     falls_back: facts.map(_ => false),
     dependents: facts.map(_ => 0),
-    visits: facts.map(_ => 0),
-    pending: [(0, 1)],
+    pointers: facts.map(_ => 0),
+    loads,
+    with_lines: facts.map(_ => Set<Size>()),
     layout,
     homes,
     facts,
   }
 
-  draft.settle()
+  draft.count_all()
   draft
 }
 
-fn facts_of(tree: Tree, sizes: [Totals?], layout: Layout, id: Size, home: Size) -> Facts {
-  place = layout.places[id]
-  is_whole = not place.is_kept() or tree.nodes[place.node] is :file(_)
+fn Draft.count_all(edit self) {
+  // No choice keeps a lookup from a home unless a name on its way can fall back. Only the top needs
+  // its pointer, but with theirs a change has fewer folders above it to update.
+  var always_visited: List<Size> = [0]
+  @pointers[0] = 1
+  for id in 1..@facts.size {
+    folder = @layout.places[id].parent
+    may_fall_back = @permitted[folder] is some(offer) and offer.is_same[@layout.position(id)]
+    if @homes[id] == id and @pointers[folder] > 0 and not may_fall_back {
+      @pointers[id] = 1
+      always_visited.push(id)
+    }
+  }
+
+  for id in reverse 1..@facts.size {
+    folder = @layout.places[id].parent
+    if @is_carried(id) { @loads[folder] = @loads[folder].add(@loads[id]) }
+    @update_with_lines(id)
+  }
+
+  for id in always_visited { @count_place(id, 1) }
+  @settle()
+}
+
+fn facts_of(tree: Tree, layout: Layout, id: Size, home: Size) -> Facts {
   Facts {
     children: layout.children(tree, id),
-    copy_bytes: if is_whole { sizes[place.node]?.bytes } else { Nat.zero() },
     alias_bytes: line_from(layout, id, home).bytes(),
     own_bytes: line_from(layout, id, id).bytes(),
   }
@@ -117,6 +148,16 @@ fn Draft.route(self, id: Size) -> Route {
   if @is_aliased[id] { :alias } else if falls_back { :own_line } else { :direct }
 }
 
+fn Draft.is_carried(self, id: Size) -> Bool {
+  @pointers[id] == 0 and @route(id) is :direct | :own_line
+}
+
+fn Draft.is_visited(self, id: Size) -> Bool {
+  var carrier = id
+  while @is_carried(carrier) { carrier = @layout.places[carrier].parent }
+  @pointers[carrier] > 0
+}
+
 fn Draft.fallback_of(self, id: Size) -> read Fallback {
   @permitted[id] else panic("a folder only has the fallback that's permitted")
 }
@@ -132,13 +173,13 @@ pub fn Draft.may_switch_alias(self, id: Size) -> Bool {
 }
 
 fn Draft.is_asked_for(self, id: Size) -> Bool {
-  @visits[@layout.places[id].parent] > 0 and @route(id) is not :fallback
+  @is_visited(@layout.places[id].parent) and @route(id) is not :fallback
 }
 
 // A folder that others fall back on has no fallback itself.
 pub fn Draft.may_switch_fallback(self, id: Size) -> Bool {
   @permitted[id] is some(offer)
-    and @visits[id] > 0
+    and @is_visited(id)
     and @dependents[id] == 0
     and not @falls_back[offer.target]
 }
@@ -163,15 +204,18 @@ pub fn Draft.switch_fallback(edit self, id: Size) {
   @settle()
 }
 
-// Adds the cost of a visited place if `sign` is 1, and takes it off if that's -1.
+// Adds the cost of a visited place and all that it carries if `sign` is 1, and takes it off if
+// that's -1.
 fn Draft.count_place(edit self, id: Size, sign: Int) {
-  bytes = @facts[id].copy_bytes else panic("a repeat that never ends isn't copied")
-  @cost.file_bytes = if sign > 0 {
-    @cost.file_bytes.add(bytes)
-  } else {
-    @cost.file_bytes.checked_sub(bytes) else panic("these bytes were counted")
-  }
+  @cost.file_bytes = shifted(@cost.file_bytes, @loads[id], sign)
+  @count_lines_in(id, sign)
+}
 
+fn shifted(total: Nat, bytes: Nat, sign: Int) -> Nat {
+  if sign > 0 { total.add(bytes) } else { total.checked_sub(bytes) else panic("they were counted") }
+}
+
+fn Draft.count_lines_in(edit self, id: Size, sign: Int) {
   if @falls_back[id] {
     Fallback { target, lines, table_bytes, .. } = @fallback_of(id)
     @pending.push((target, sign))
@@ -179,22 +223,27 @@ fn Draft.count_place(edit self, id: Size, sign: Int) {
     @count_lines(lines, table_bytes, sign)
   }
 
-  for index in 0..@facts[id].children.size { @count_entry(@facts[id].children[index], sign) }
+  for index in 0..@with_lines[id].size {
+    entry = @with_lines[id].key_at(index)
+    @count_line_of(entry, sign)
+    if @is_carried(entry) { @count_lines_in(entry, sign) }
+  }
 }
 
 fn Draft.count_entry(edit self, id: Size, sign: Int) {
+  @count_line_of(id, sign)
+  if @is_carried(id) { @count_place(id, sign) }
+}
+
+fn Draft.count_line_of(edit self, id: Size, sign: Int) {
   match @route(id) {
-    :direct => @pending.push((id, sign))
-    :own_line => {
-      @pending.push((id, sign))
-      @count_lines(1, @facts[id].own_bytes, sign)
-    }
+    :own_line => @count_lines(1, @facts[id].own_bytes, sign)
     :alias => {
       @pending.push((@homes[id], sign))
       @cost.aliases += sign
       @count_lines(1, @facts[id].alias_bytes, sign)
     }
-    :fallback => {}
+    :direct | :fallback => {}
   }
 }
 
@@ -203,12 +252,12 @@ fn Draft.count_lines(edit self, lines: Int, bytes: Int, sign: Int) {
   @cost.table_bytes += sign * bytes
 }
 
-// The new visits go first, so a place that stays visited isn't counted out and in again.
+// The new pointers go first, so a place that keeps one isn't counted out and in again.
 fn Draft.settle(edit self) {
   while @pending.pop() is some((id, sign)) {
-    was_visited = @visits[id] > 0
-    @record(:visit(id, sign))
-    if (@visits[id] > 0) != was_visited { @count_place(id, sign) }
+    was_visited = @is_visited(id)
+    @record(:pointer(id, sign))
+    if @is_visited(id) != was_visited { @count_place(id, sign) }
   }
 }
 
@@ -220,12 +269,53 @@ fn Draft.record(edit self, change: Change) {
 // With a `sign` of -1, it undoes the change.
 fn Draft.apply(edit self, change: Change, sign: Int) {
   match change {
-    :alias(id) => @is_aliased[id] = not @is_aliased[id]
+    :alias(id) => {
+      @unload(id)
+      @is_aliased[id] = not @is_aliased[id]
+      @reload(id)
+    }
     :fallback(id) => {
+      entries = copy @children(id)
+      for entry in entries { @unload(entry) }
       @falls_back[id] = not @falls_back[id]
       @dependents[@fallback_of(id).target] += if @falls_back[id] { 1 } else { -1 }
+      for entry in entries { @reload(entry) }
+      @update_with_lines(id)
     }
-    :visit(id, count) => @visits[id] += sign * count
+    :pointer(id, count) => {
+      @unload(id)
+      @pointers[id] += sign * count
+      @reload(id)
+    }
+  }
+}
+
+// These two go around whatever may change a place's line, or whether it's carried.
+fn Draft.unload(edit self, id: Size) { @shift_loads_above(id, -1) }
+
+fn Draft.reload(edit self, id: Size) {
+  @shift_loads_above(id, 1)
+  @update_with_lines(id)
+}
+
+fn Draft.shift_loads_above(edit self, id: Size, sign: Int) {
+  var carrier = id
+  while @is_carried(carrier) {
+    carrier = @layout.places[carrier].parent
+    @loads[carrier] = shifted(@loads[carrier], @loads[id], sign)
+  }
+}
+
+fn Draft.update_with_lines(edit self, id: Size) {
+  var entry = id
+  while entry != 0 {
+    has_lines = @route(entry) is :own_line | :alias
+      or (@is_carried(entry) and (@falls_back[entry] or not @with_lines[entry].is_empty()))
+    folder = @layout.places[entry].parent
+    edit listed = @with_lines[folder]
+    has_changed = if has_lines { listed.add(entry) } else { listed.swap_remove(entry) }
+    if not has_changed { return }
+    entry = folder
   }
 }
 
@@ -242,8 +332,9 @@ pub fn Draft.go_back(edit self, to: Checkpoint) {
 // taken away. That leaves the cost as it is, and makes the earlier checkpoints useless.
 pub fn Draft.forget_unused(edit self) {
   for id in 0..@facts.size {
-    if @is_aliased[id] and not @is_asked_for(id) { @is_aliased[id] = @facts[id].is_endless }
-    if @falls_back[id] and @visits[id] == 0 { @apply(:fallback(id), 1) }
+    is_chosen = @is_aliased[id] and not @facts[id].is_endless
+    if is_chosen and not @is_asked_for(id) { @apply(:alias(id), 1) }
+    if @falls_back[id] and not @is_visited(id) { @apply(:fallback(id), 1) }
   }
 
   @history.clear()
@@ -251,7 +342,7 @@ pub fn Draft.forget_unused(edit self) {
 
 // What's written is what's visited, the startup paths and the folders above those.
 pub fn Draft.items(self, tree: Tree) -> List<Item> {
-  var is_written = @visits.map(count => count > 0)
+  var is_written = List.filled_by(@facts.size, id => @is_visited(id))
   for id, place in reverse @layout.places {
     if place.is_startup or is_written[id] {
       is_written[id] = true
@@ -281,7 +372,7 @@ pub fn Draft.items(self, tree: Tree) -> List<Item> {
 pub fn Draft.evidence(self, kinds: [Size]) -> Evidence {
   var evidence = Evidence { kinds, visited: Set(), startup: Set() }
   for id, place in @layout.places {
-    if @visits[id] > 0 { evidence.visited.add(place.path) }
+    if @is_visited(id) { evidence.visited.add(place.path) }
     if place.is_startup { evidence.startup.add(place.path) }
   }
 
@@ -290,8 +381,8 @@ pub fn Draft.evidence(self, kinds: [Size]) -> Evidence {
 
 pub fn Draft.table(self, tree: Tree) -> List<Alias> {
   var table = List<Alias>()
-  for folder, count in @visits {
-    if count == 0 { continue }
+  for folder in 0..@facts.size {
+    if not @is_visited(folder) { continue }
     if @falls_back[folder] {
       table.append(fallback.lines_for(tree, @layout, folder, @fallback_of(folder).target))
     }

@@ -48,6 +48,7 @@ fn keep_if_better(edit draft: Draft, limit: Nat, change: Change) {
 fn make(edit draft: Draft, change: Change) {
   match change {
     :add_fallback(folder) => {
+      // allow(slow-guard): the check only goes up through the folders above this one.
       draft.switch_fallback(folder)
 
       // A name that differs has a line either way, so it gets the one that makes the output
