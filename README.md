@@ -31,7 +31,7 @@ Build it with `stet release -o out/plaincopy`, and put out/ on your PATH.
 
 | Option of `plan` and `write` | Meaning |
 |-|-|
-| `--limit SIZE` | The most bytes that the output's files may add up to, with the table. 1KB is 1,000 and 1KiB is 1,024. If it can't be met, the error gives the smallest limit that can. With no limit, only repeats that would never end are aliased. |
+| `--limit SIZE` | The most bytes that the output's files may add up to, with the table. 1KB is 1,000 and 1KiB is 1,024. If it can't be met, the error gives the smallest limit that can, private folders aside. With no limit, only repeats that would never end are aliased. |
 | `--startup FILE` | The paths that have to be real, one on each line, from the top of the source. A folder stands for all that's in it. Empty lines and those that start with `#` are skipped. It can be repeated, and the lists then act as one, joined in order. |
 | `--fallbacks` | Meets a limit in two more ways, which are described below. The app has to know the whole lookup. With no limit, it changes nothing. |
 | `--release NAME` | Puts the release's name in the table, as described below. NAME has 1 to 64 ASCII letters, digits, dots and hyphens, and starts with a letter or a digit. |
@@ -99,6 +99,8 @@ No other aliases are tried, except that `--fallbacks` uses the plan without the 
 is safe. So a request can be refused that other aliases would meet, even at the smallest limit that
 an error gave. Raise the limit, list the aliased path for startup, or open the folder yourself.
 
+Access lists aren't copied. Where there's one, the group keeps only rights that others have too.
+
 ## Reading the table in the app
 
 aliases.json, at the top of the output, maps paths to real paths. The top folder is `""`. Open a
@@ -120,7 +122,8 @@ An aliased folder may also exist, with just the startup files in it, as ta/pictu
 ## What's proved
 
 These are about the plan, for any graph of files and folders. They start once the source has been
-read into that graph, and stop before anything is printed or copied. Without `--fallbacks` or
+read into that graph, and stop before anything is printed or copied. They leave out the check for
+private folders, which can refuse a plan but never changes one. Without `--fallbacks` or
 `--release`:
 
 - Every path of the source leads to the same file or folder in the plan, by the lookup above. That
@@ -148,6 +151,9 @@ With `--fallbacks` or `--release`, it's still proved that the predicted counts a
 the planned copies and the table's file. With `--release`, the table is proved to start with the
 release's entry. With either, it isn't proved that a request is met whenever it could be.
 
+Whatever the other options and the modes, it's proved that a request that's met without
+`--fallbacks` is met with it, in no more lines, provided that the search ends and passes its check.
+
 **Checked on every plan with `--release`, or with `--fallbacks` and a limit,** by a check that's
 proved to cover paths of any length. If a plan fails, the run stops before it writes.
 
@@ -164,7 +170,7 @@ library's call that saves a tree of plain files and folders, and never lets it r
 each copied file is still the one that was measured, by its inode, size and time. Otherwise there's
 no output. Once the source has been read, a new file or a changed link in it isn't noticed.
 
-**Only tested:** reading the options, the startup list and the links on the disk, which links are
+**Only tested:** reading the options, the startup lists and the links on the disk, which links are
 named as loops, which path an alias points to, that the table's JSON reads back, the rest of `find`,
 what's printed, that the output isn't inside the source, and the copying itself, with its modes and
 its cleanup after a signal. The tests compare random trees with what the real kernel gives for their
@@ -172,11 +178,16 @@ paths, and a shared folder's aliases with the fewest that any targets give. They
 kill, a power cut and a failing disk during a write, after which the output has to be whole or
 missing. The test in slow/ is run by hand, as its first lines say.
 
+Every plan is checked for aliases into private folders, but that check is itself only tested: on
+random trees and modes, against the modes of the written copy, and against a plain model so that it
+refuses nothing else. That an access list opens no copy to the group is only tested too, on the real
+disk.
+
 All the choosing with `--fallbacks` is only tested, too: which folders match, where one falls back,
-that the search ends and passes its check, that a limit is met in no more lines than without the
-option, that no line is needless or could give way to a fallback, and the limit that a refusal
-gives. The tests try those on random trees, against a plain model that prices any table.
-test/languages.py times eight languages of 3,000 pictures, or as many as LANGUAGES and PICTURES say.
+that the search ends and passes its check, that no line is needless or could give way to a fallback,
+and the limit that a refusal gives. The tests try those on random trees, against a plain model that
+prices any table. test/languages.py times eight languages of 3,000 pictures, or as many as LANGUAGES
+and PICTURES say. test/startup_speed.py times nine shapes of tree with and without startup paths.
 
 With `--release`, these are only tested: which names are allowed, that the other lines are those for
 the rest of the limit, the limit that a refusal gives, and that a plan fails its check only if the

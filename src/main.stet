@@ -99,9 +99,8 @@ fn predict(found: Source, options: Options) -> Plan {
 
   sizes = expansion.full_sizes(found.tree)
   io.write_stdout(report.findings(found, sizes[top]))
-  audiences = found.audiences()
-  chosen =
-    planner.make_plan(found.tree, sizes, request, options.release, audiences, options.fallbacks)
+  needs = planner.Needs { request, version: options.release, audiences: found.audiences() }
+  chosen = planner.make_plan(found.tree, sizes, needs, options.fallbacks)
   io.write_stdout(report.decisions(chosen, options.release))
   chosen
 }

@@ -11,7 +11,9 @@ type Answer = met(Plan) | over_limit(smallest: u64) | refused
 fn Case.answer(self, limit: u64?, has_fallbacks: Bool) -> Answer {
   request = Request { limit: limit.map(Nat.from_u64), startup: @startup }
   sizes = expansion.full_sizes(@tree)
-  Answer.met(make_plan(@tree, sizes, request, @version, [], has_fallbacks)) catch failure {
+  Answer.met(
+    make_plan(@tree, sizes, Needs { request, version: @version }, has_fallbacks)
+  ) catch failure {
     Refusal(:over_limit(smallest)) = failure else return :refused
     :over_limit(smallest.to_u64() else panic("the tests' plans are small"))
   }
