@@ -57,7 +57,8 @@ With `--fallbacks` and a limit:
   the option is used as it is.
 - A refusal gives the smallest limit that succeeds with the option, unless rule 9 refuses that one.
 - 22 languages that link singly to 20,000 pictures take at most about twice as long to plan.
-  So does a tree with one startup path, against the same tree without it.
+- One startup path at most about doubles the time. The exception is a path into a shared folder of
+  many thousands of links, where thousands of folders fall back on the one above that.
 
 With `--release`:
 - The table's first entry is `"version": NAME`. It counts toward the bytes and the limit, but not as

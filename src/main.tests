@@ -252,6 +252,16 @@ test "a second startup list adds to the first" with scenarios {
   })
 }
 
+test "a path that's in several startup lists is written once" with scenarios {
+  with_source(["hi/logo = {"x".repeat(100)}"[..], "ta/logo = {"y".repeat(50)}"], () => {
+    write_file("a", "hi/logo")
+    write_file("b", "ta\nhi/logo\n")
+    result = run_command("write app out --limit 153 --startup a --startup b --startup a")
+    expect result.stdout.ends_with("output: 3 files, 3 folders, 153 bytes, 0 aliased\n")
+    expect run_command("find out hi/logo") == CommandResult { stdout: "hi/logo\n" }
+  })
+}
+
 test "every path in every startup list is real, however they're shared out" (
   lists: List<List<u8>>,
   has_fallbacks: Bool,

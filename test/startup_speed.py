@@ -87,4 +87,5 @@ for (layout, path_of), askers in itertools.product(LAYOUTS.items(), ["products",
         for path in [path_of(number)] if layout.endswith(("folder", "turn")) else icons:
             link(f"products/{number}", f"shared/{path}")
     startup = [f"l0/{path_of(0)}", f"l0/{path_of(1)}"]
-    check_speed(f"{layout}, for {askers}", startup, 270_000_000 + count * (12_000 if askers == "products" else 7000))
+    limit = 270_000_000 + count * (12_000 if askers == "products" else 7000)
+    check_speed(f"{layout}, for {askers}", startup, limit)
