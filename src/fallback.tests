@@ -8,7 +8,7 @@ import ./source
 
 with Fs, Disk, FileInfo, FileControl = FakeDisk.new(), Process = unix.FakeProcess.new()
 
-fn fallbacks_in(lines: [Str], startup: [List<Text>] = []) -> List<Text> {
+fn fallbacks_in(lines: [Text], startup: [List<Text>] = []) -> List<Text> {
   make_source(lines)
   tree = source.scan("app").tree
   sizes = expansion.full_sizes(tree)
@@ -25,13 +25,13 @@ fn fallbacks_in(lines: [Str], startup: [List<Text>] = []) -> List<Text> {
 }
 
 test "a folder falls back on the one that holds the most of its targets" {
-  files: List<Str> = ["old/a = 1", "new/b = 2", "new/c = 3"]
-  links: List<Str> = ["hi/a -> ../old/a", "hi/b -> ../new/b", "hi/c -> ../new/c"]
+  files: List<Text> = ["old/a = 1", "new/b = 2", "new/c = 3"]
+  links: List<Text> = ["hi/a -> ../old/a", "hi/b -> ../new/b", "hi/c -> ../new/c"]
   expect fallbacks_in(files + links) == ["hi -> new"]
 }
 
 test "a tie goes to the first path in byte order, and not to the first found" {
-  lines: List<Str> = ["z/a = 1", "b/deep/b = 2", "hi/a -> ../z/a", "hi/b -> ../b/deep/b"]
+  lines: List<Text> = ["z/a = 1", "b/deep/b = 2", "hi/a -> ../z/a", "hi/b -> ../b/deep/b"]
   expect fallbacks_in(lines) == ["hi -> b/deep"]
 }
 
@@ -49,7 +49,7 @@ test "a target under another name doesn't count, and nor does a folder of links"
 }
 
 test "a matching folder's target counts, and so does one that startup moved" {
-  lines: List<Str> = [
+  lines: List<Text> = [
     "shared/toys/ball = 1",
     "shared/logo = 2",
     "hi/toys/ball -> ../../shared/toys/ball",

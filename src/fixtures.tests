@@ -7,7 +7,7 @@ import ./totals { Totals }
 import ./tree { Entry, Node, Tree, child_path }
 
 // Makes a tree in the folder app. Each line is "folder/", "link -> target" or "file = contents".
-pub fn make_source(lines: [Str]) {
+pub fn make_source(lines: [Text]) {
   io.make_folders("app")
   for line in lines {
     if line.cut_text(" -> ") is (link, some(target)) {
@@ -47,7 +47,7 @@ pub fn make_source_of(tree: Tree) -> List<Text> {
     }
   }
 
-  make_source(lines.map(line => line[..]))
+  make_source(lines)
   paths
 }
 

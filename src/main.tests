@@ -12,7 +12,7 @@ import ./fixtures {
 import ./outcome { needed_at_startup, pick_startup, short_paths }
 import ./tree { Tree, child_path }
 
-fn with_source(lines: [Str], scene: fn()) {
+fn with_source(lines: [Text], scene: fn()) {
   scenarios.run(main, autostart: false, () => {
     main_host().run_function(() => make_source(lines))
     scene()
@@ -20,7 +20,7 @@ fn with_source(lines: [Str], scene: fn()) {
 }
 
 test "a file or a folder counts once, however it's reached" with scenarios {
-  lines = [
+  lines: List<Text> = [
     "shared/logo = 12345",
     "hi/pictures -> ../shared",
     "ta/pictures -> ../../app/hi/pictures",
@@ -87,7 +87,7 @@ test "a link that leads outside is refused" with scenarios {
 test "links may lead into an outside folder, but not on from there" with scenarios {
   logo = "l".repeat(100)
   with_source(
-    ["../art/pictures/logo = {logo}"[..], "../art/unused = x", "hi -> ../art/pictures", "ta -> hi"],
+    ["../art/pictures/logo = {logo}", "../art/unused = x", "hi -> ../art/pictures", "ta -> hi"],
     () => {
       expect run_command("write app out --outside art --limit 150").exit_code == 0
       expect listing() == ["aliases.json = \{\n\"ta\": \"hi\"\n}\n", "hi/", "hi/logo = {logo}"]
@@ -100,7 +100,9 @@ test "links may lead into an outside folder, but not on from there" with scenari
 }
 
 test "every outside folder counts, and no other does" with scenarios {
-  lines = ["../a/x = 1", "../b/x = 2", "../c/x = 3", "a -> ../a/x", "b -> ../b/x", "c -> ../c"]
+  lines: List<Text> = [
+    "../a/x = 1", "../b/x = 2", "../c/x = 3", "a -> ../a/x", "b -> ../b/x", "c -> ../c",
+  ]
   with_source(lines, () => {
     for (options, link, target) in [
       ("--outside b --outside c", "a", "a/x"),
@@ -131,7 +133,7 @@ test "the source has to be a folder" with scenarios {
   })
 }
 
-const shop: List<Str> = ["shared/logo = 12345", "hi/pictures -> ../shared", "hi/home -> .."]
+const shop: List<Text> = ["shared/logo = 12345", "hi/pictures -> ../shared", "hi/home -> .."]
 
 // Each path below out, with a file's contents.
 fn listing() -> List<Text> {
@@ -167,7 +169,7 @@ test "write makes the tree that plan predicts" with scenarios {
   })
 }
 
-const catalog: List<Str> = [
+const catalog: List<Text> = [
   "banners/sale = {"s".repeat(1000)}",
   "icons/cart = {"c".repeat(100)}",
   "dot = .",
@@ -207,8 +209,13 @@ test "a limit that can't be met is refused, with the smallest that can" with sce
 
 test "startup files are real, and one alias covers the rest of their folder" with scenarios {
   (logo, sale) = ("l".repeat(100), "s".repeat(100))
-  lines = ["shared/logo = {logo}", "shared/sale = {sale}", "hi -> shared", "ta -> shared"]
-  with_source(lines.map(line => line[..]), () => {
+  lines: List<Text> = [
+    "shared/logo = {logo}",
+    "shared/sale = {sale}",
+    "hi -> shared",
+    "ta -> shared",
+  ]
+  with_source(lines, () => {
     write_file("list", "# The splash screen\r\n./hi/logo\r\n\r\nta/logo")
     expect run_command("write app out --startup list --limit 400").exit_code == 0
     expect listing() == [
@@ -224,7 +231,7 @@ test "startup files are real, and one alias covers the rest of their folder" wit
 
 test "aliases point to the language that needs the most of a folder at startup" with scenarios {
   pictures = ["a", "b", "c", "logo"].map(name => "shared/{name} = {name.repeat(100)}")
-  with_source(pictures.map(line => line[..]) + ["bn -> shared", "en -> shared"], () => {
+  with_source(pictures + ["bn -> shared", "en -> shared"], () => {
     write_file("list", each("bn/logo\nen", "bn/logo\nen/a\nen/b\nen/c\nen/logo"))
     expect decisions("--startup list --limit 1131") == [
       "alias: bn -> en",
@@ -235,7 +242,7 @@ test "aliases point to the language that needs the most of a folder at startup" 
 }
 
 // As in README.md.
-const first_example: List<Str> = [
+const first_example: List<Text> = [
   "pictures/logo.png = {"l".repeat(1000)}",
   "pictures/sale.png = {"s".repeat(50_000)}",
   "hi/pictures -> ../pictures",
@@ -253,7 +260,7 @@ test "a second startup list adds to the first" with scenarios {
 }
 
 test "a path that's in several startup lists is written once" with scenarios {
-  with_source(["hi/logo = {"x".repeat(100)}"[..], "ta/logo = {"y".repeat(50)}"], () => {
+  with_source(["hi/logo = {"x".repeat(100)}", "ta/logo = {"y".repeat(50)}"], () => {
     write_file("a", "hi/logo")
     write_file("b", "ta\nhi/logo\n")
     result = run_command("write app out --limit 153 --startup a --startup b --startup a")
@@ -333,7 +340,7 @@ fn languages() -> List<Text> {
 
 test "a language falls back on the shared folder, and one that matches it is aliased"
     with scenarios {
-  with_source(languages().map(line => line[..]), () => {
+  with_source(languages(), () => {
     expect run_command("plan app --limit 9100").exit_code == 1
     stdout = """
       source: 9 files, 4 folders, 9000 bytes, 14 links
@@ -355,7 +362,7 @@ test "a language falls back on the shared folder, and one that matches it is ali
 }
 
 test "a folder falls back only as far as the limit needs" with scenarios {
-  with_source(languages().map(line => line[..]), () => {
+  with_source(languages(), () => {
     expect decisions("--fallbacks --limit 23003")
       == ["output: 24 files, 4 folders, 23003 bytes, 0 aliased"]
     expect decisions("--fallbacks --limit 15100")
@@ -371,7 +378,7 @@ test "a folder falls back only as far as the limit needs" with scenarios {
 }
 
 test "with fallbacks, startup paths are real, and are what lines point to" with scenarios {
-  with_source(languages().map(line => line[..]), () => {
+  with_source(languages(), () => {
     write_file("list", "ta/a\nhi/a")
     expect decisions("--fallbacks --startup list --limit 10100") == [
       "fallback: hi -> ta",
@@ -392,44 +399,38 @@ fn links_in(folder: Str, target: Str, letters: Str) -> List<Text> {
   letters.char_list().map(name => "{folder}/{name} -> ../{target}/{name}")
 }
 
-fn with_parts(parts: [List<Text>], scene: fn()) {
-  lines = parts.flat_map(part => part)
-  with_source(lines.map(line => line[..]), scene)
-}
-
 // The lines of the report that are about the table.
 fn table_at(limit: Int) -> List<Text> {
   decisions("--fallbacks --limit {limit}").filter(line => not line.starts_with("output"))
 }
 
 test "an alias takes the place of a fallback whose savings the limit hardly needs" with scenarios {
-  source: List<List<Text>> = [
-    files_in("shared", "abcdef"),
-    links_in("hi", "shared", "abcdef") + files_in("hi", "y"),
-    links_in("ta", "shared", "abcdef") + files_in("ta", "z"),
-  ]
-  with_parts(source, () => {
+  lines = files_in("shared", "abcdef")
+    + links_in("hi", "shared", "abcdef")
+    + files_in("hi", "y")
+    + links_in("ta", "shared", "abcdef")
+    + files_in("ta", "z")
+  with_source(lines, () => {
     expect table_at(13_100) == ["alias: hi/a -> shared/a", "fallback: ta -> shared", "own: ta/z"]
   })
 }
 
 test "one matching folder is aliased in place of a fallback that saves more" with scenarios {
-  source: List<List<Text>> = [
-    files_in("shared", "abcdefghij") + files_in("icons", "klm"),
-    links_in("hi", "shared", "abcdefghij") + files_in("hi", "z"),
-    links_in("symbols", "icons", "klm"),
-  ]
-  with_parts(source, () => { expect table_at(24_100) == ["alias: symbols -> icons"] })
+  lines = files_in("shared", "abcdefghij")
+    + files_in("icons", "klm")
+    + links_in("hi", "shared", "abcdefghij")
+    + files_in("hi", "z")
+    + links_in("symbols", "icons", "klm")
+  with_source(lines, () => { expect table_at(24_100) == ["alias: symbols -> icons"] })
 }
 
 test "the folder that languages fall back on gives up its own fallback" with scenarios {
-  source: List<List<Text>> = [
-    files_in("base", "pqrstu"),
-    files_in("shared", "abcd") + links_in("shared", "base", "pqrstu"),
-    links_in("hi", "shared", "abcdpqr"),
-    links_in("ta", "shared", "abcdstu"),
-  ]
-  with_parts(source, () => {
+  lines = files_in("base", "pqrstu")
+    + files_in("shared", "abcd")
+    + links_in("shared", "base", "pqrstu")
+    + links_in("hi", "shared", "abcdpqr")
+    + links_in("ta", "shared", "abcdstu")
+  with_source(lines, () => {
     expect table_at(10_900).filter(line => line.starts_with("fallback"))
       == ["fallback: hi -> shared", "fallback: ta -> shared"]
   })
@@ -440,7 +441,7 @@ test "the top folder can fall back" with scenarios {
     ["shared/{name} = {name.repeat(100)}", "{name} -> shared/{name}"].map(line => line)
   })
 
-  with_source(lines.map(line => line[..]), () => {
+  with_source(lines, () => {
     expect decisions("--fallbacks --limit 400") == [
       "fallback: . -> shared",
       "own: shared",
@@ -456,8 +457,8 @@ test "with no limit, fallbacks change nothing" with scenarios {
 }
 
 test "folders don't match just because their files have the same bytes" with scenarios {
-  lines = ["hi/a = {"x".repeat(100)}", "ta/a = {"x".repeat(100)}"]
-  with_source(lines.map(line => line[..]), () => {
+  lines: List<Text> = ["hi/a = {"x".repeat(100)}", "ta/a = {"x".repeat(100)}"]
+  with_source(lines, () => {
     stdout = "source: 2 files, 3 folders, 200 bytes, 0 links\n"
       + "full expansion: 2 files, 3 folders, 200 bytes\n"
     stderr = "plaincopy: it can't fit: the smallest output has 203 bytes\n"
@@ -469,7 +470,7 @@ test "folders don't match just because their files have the same bytes" with sce
 }
 
 test "a copy of a matching folder keeps its own mode" with scenarios {
-  with_source(languages().map(line => line[..]), () => {
+  with_source(languages(), () => {
     main_host().run_function(() => file_details.chmod("app/ta", 0o700))
     expect run_command("write app out --fallbacks --limit 1MB").exit_code == 0
     main_host().run_function(() => {
@@ -481,12 +482,10 @@ test "a copy of a matching folder keeps its own mode" with scenarios {
 
 // The private folder draft, and hi, each link to three of the four shared files.
 fn with_private_draft(scene: fn()) {
-  source: List<List<Text>> = [
-    files_in("shared", "abcd"),
-    links_in("draft", "shared", "abc"),
-    links_in("hi", "shared", "abc"),
-  ]
-  with_parts(source, () => {
+  lines = files_in("shared", "abcd")
+    + links_in("draft", "shared", "abc")
+    + links_in("hi", "shared", "abc")
+  with_source(lines, () => {
     main_host().run_function(() => file_details.chmod("app/draft", 0o700))
     scene()
   })
@@ -591,7 +590,7 @@ test "a release is named in the report and in the table, and its bytes count" wi
     ("--fallbacks", "4.2.0", 223),
     ("--fallbacks --limit 229", "2027.01-rc1", 229),
   )
-  with_source(["hi/a = {"x".repeat(100)}"[..], "ta/a = {"y".repeat(100)}"], () => {
+  with_source(["hi/a = {"x".repeat(100)}", "ta/a = {"y".repeat(100)}"], () => {
     findings = "source: 2 files, 3 folders, 200 bytes, 0 links\n"
       + "full expansion: 2 files, 3 folders, 200 bytes\n"
     stdout = findings + "version: {name}\noutput: 3 files, 3 folders, {bytes} bytes, 0 aliased\n"
@@ -655,7 +654,7 @@ test "a malformed release is an error, and nothing else is printed or written" w
 test "a release is refused if its entry would hide a path or add one" with scenarios {
   hides = "--release would hide the source's own version: the app would look for it at 4.2.0"
   adds = "--release would make the path version lead to the source's 4.2.0"
-  (lines, message) = each<(List<Str>, Str)>(
+  (lines, message) = each<(List<Text>, Str)>(
     (["version = 1"], hides),
     (["version/logo = 1"], hides),
     (["version -> logo", "logo = 1"], hides),
@@ -675,7 +674,7 @@ test "a release is refused if its entry would hide a path or add one" with scena
 }
 
 test "a release isn't refused if its entry misleads no lookup" with scenarios {
-  (lines, name, path, real) = each<(List<Str>, Str, Str, Str?)>(
+  (lines, name, path, real) = each<(List<Text>, Str, Str, Str?)>(
     (["hi/version = 1", "hi/4.2.0 = 2"], "4.2.0", "hi/version", "hi/version"),
     (["version = 1"], "version", "version", "version"),
     (["version -> 4.2.0", "4.2.0/logo = 1"], "4.2.0", "version/logo", "4.2.0/logo"),
@@ -694,12 +693,12 @@ test "a release isn't refused if its entry misleads no lookup" with scenarios {
 }
 
 test "a release's entry takes the place of a null, which then costs nothing" with scenarios {
-  source: List<List<Text>> = [
-    files_in("shared", "abc") + ["shared/version = 1"],
-    files_in("shared/icons", "x") + ["shared/icons/y -> x"],
-    ["a", "b", "c", "icons"].map(name => "{name} -> shared/{name}"),
-  ]
-  with_parts(source, () => {
+  lines = files_in("shared", "abc")
+    + ["shared/version = 1"]
+    + files_in("shared/icons", "x")
+    + ["shared/icons/y -> x"]
+    + ["a", "b", "c", "icons"].map(name => "{name} -> shared/{name}")
+  with_source(lines, () => {
     expect table_at(5056) == ["fallback: . -> shared", "own: shared", "absent: version"]
     expect run_command("write app out --fallbacks --limit 5059 --release 4.2.0").exit_code == 0
     expect read_file("out/aliases.json")
@@ -710,33 +709,30 @@ test "a release's entry takes the place of a null, which then costs nothing" wit
 }
 
 test "with a release, fallbacks alias nothing where the plan without them doesn't" with scenarios {
-  source: List<List<Text>> = [
-    files_in("shared", "abcdefgh", 10) + links_in("hi", "shared", "abcdefgh"),
-    ["4.2.0 = {"x".repeat(100)}", "version -> 4.2.0"],
-  ]
-  with_parts(source, () => {
+  lines = files_in("shared", "abcdefgh", 10)
+    + links_in("hi", "shared", "abcdefgh")
+    + ["4.2.0 = {"x".repeat(100)}", "version -> 4.2.0"]
+  with_source(lines, () => {
     expect decisions("--release 4.2.0 --limit 283 {each("", "--fallbacks")}")
       == ["version: 4.2.0", "output: 18 files, 3 folders, 283 bytes, 0 aliased"]
   })
 }
 
 test "a release that's met without fallbacks doesn't clash with them" with scenarios {
-  source: List<List<Text>> = [
-    files_in("shared", "abcdefgh") + links_in("hi", "shared", "abcdefgh"),
-    ["cur = {"x".repeat(100)}", "4.2.0 -> cur"],
-  ]
-  with_parts(source, () => {
+  lines = files_in("shared", "abcdefgh")
+    + links_in("hi", "shared", "abcdefgh")
+    + ["cur = {"x".repeat(100)}", "4.2.0 -> cur"]
+  with_source(lines, () => {
     expect decisions("--release 4.2.0 --limit 8320 {each("", "--fallbacks")}").last()
       == "output: 10 files, 3 folders, 8299 bytes, 9 aliased"
   })
 }
 
 test "a refusal with fallbacks gives the smallest limit, even if it takes none" with scenarios {
-  source: List<List<Text>> = [
-    files_in("shared", "ab") + ["a -> shared/a", "b -> shared/b", "shared/version -> ../4.2.0"],
-    ["4.2.0 = {"x".repeat(1000)}", "version -> 4.2.0"],
-  ]
-  with_parts(source, () => {
+  lines = files_in("shared", "ab")
+    + ["a -> shared/a", "b -> shared/b", "shared/version -> ../4.2.0"]
+    + ["4.2.0 = {"x".repeat(1000)}", "version -> 4.2.0"]
+  with_source(lines, () => {
     expect run_command("plan app --release 4.2.0 --fallbacks --limit 3084").exit_code == 0
     expect run_command("plan app --release 4.2.0 --fallbacks --limit 3083").stderr
       == "plaincopy: it can't fit: the smallest output has 3084 bytes\n"
@@ -777,8 +773,8 @@ test "find follows the table" with scenarios {
 // Runs find on a copy that has just this table and these files.
 fn find_in(table: Str, files: [Str], path: Str) -> CommandResult {
   main_host().run_function(() => {
-    make_source(["../out/aliases.json = {table}"[..]])
-    for file in files { make_source(["../out/{file} = x"[..]]) }
+    make_source(["../out/aliases.json = {table}"])
+    for file in files { make_source(["../out/{file} = x"]) }
   })
 
   run_command("find out {path}")
@@ -872,7 +868,7 @@ test "a write is refused just where its output would become part of the source" 
   }
 
   out = "{pick_folder(place)}/out"
-  with_source(lines.map(line => line[..]), () => {
+  with_source(lines, () => {
     before = run_command("plan app --outside .")
     written = run_command("write app {out} --outside .")
     expect run_command("plan app --outside .") == before
