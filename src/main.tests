@@ -6,18 +6,13 @@ import server/scenarios {
   CommandResult, check_all_or_nothing, check_concurrent, main_host, read_file, run_command,
   write_file,
 }
+import ./end_to_end/helpers { decisions, exists, listing, set_mode, table_at, with_source }
+import ./end_to_end/samples { catalog, files_in, first_example, languages, links_in, shop }
 import ./fixtures {
   Mimicry, can_read, file_modes, folder_modes, has_right, make_source, make_source_of,
 }
 import ./outcome { needed_at_startup, pick_startup, short_paths }
 import ./tree { Tree, child_path }
-
-fn with_source(lines: [Text], scene: fn()) {
-  scenarios.run(main, autostart: false, () => {
-    main_host().run_function(() => make_source(lines))
-    scene()
-  })
-}
 
 test "a file or a folder counts once, however it's reached" with scenarios {
   lines: List<Text> = [
@@ -133,24 +128,6 @@ test "the source has to be a folder" with scenarios {
   })
 }
 
-const shop: List<Text> = ["shared/logo = 12345", "hi/pictures -> ../shared", "hi/home -> .."]
-
-// Each path below out, with a file's contents.
-fn listing() -> List<Text> {
-  main_host().run_function(() => {
-    folder = io.Folder.open_to_read("out")
-    folder.walk(enter: _ => true).map(entry => {
-      if entry.stat.kind is :folder {
-        "{entry.name}/"
-      } else {
-        "{entry.name} = {folder.read_text(entry.name)}"
-      }
-    })
-  })
-}
-
-fn exists(path: Path) -> Bool { main_host().run_function(() => io.exists(path)) }
-
 test "write makes the tree that plan predicts" with scenarios {
   with_source(shop, () => {
     predicted = run_command("plan app")
@@ -167,22 +144,6 @@ test "write makes the tree that plan predicts" with scenarios {
       "shared/logo = 12345",
     ]
   })
-}
-
-const catalog: List<Text> = [
-  "banners/sale = {"s".repeat(1000)}",
-  "icons/cart = {"c".repeat(100)}",
-  "dot = .",
-  "hi/banners -> ../banners",
-  "hi/dot -> ../dot",
-  "hi/icons -> ../icons",
-]
-
-// What plan prints after the source and its full expansion.
-fn decisions(options: Str) -> List<Text> {
-  result = run_command("plan app {options}")
-  expect result.exit_code == 0
-  result.stdout.lines()[2..].map(line => "{line}")
 }
 
 test "the costliest repeats are aliased first, and only as far as the limit needs" with scenarios {
@@ -240,14 +201,6 @@ test "aliases point to the language that needs the most of a folder at startup" 
     ]
   })
 }
-
-// As in README.md.
-const first_example: List<Text> = [
-  "pictures/logo.png = {"l".repeat(1000)}",
-  "pictures/sale.png = {"s".repeat(50_000)}",
-  "hi/pictures -> ../pictures",
-  "ta/pictures -> ../pictures",
-]
 
 test "a second startup list adds to the first" with scenarios {
   with_source(first_example, () => {
@@ -327,17 +280,6 @@ test "an option that has one value is malformed if it's given twice" with scenar
   })
 }
 
-// The ticket's example. ta links to each shared file, and hi has its own g and no h.
-fn languages() -> List<Text> {
-  var lines: List<Text> = ["hi/g = {"G".repeat(1000)}"]
-  for name in ["a", "b", "c", "d", "e", "f", "g", "h"] {
-    lines.append(["shared/{name} = {name.repeat(1000)}", "ta/{name} -> ../shared/{name}"])
-    if name < "g" { lines.push("hi/{name} -> ../shared/{name}") }
-  }
-
-  lines
-}
-
 test "a language falls back on the shared folder, and one that matches it is aliased"
     with scenarios {
   with_source(languages(), () => {
@@ -388,20 +330,6 @@ test "with fallbacks, startup paths are real, and are what lines point to" with 
       "output: 11 files, 3 folders, 10062 bytes, 4 aliased",
     ]
   })
-}
-
-// One file for each letter.
-fn files_in(folder: Str, letters: Str, bytes: Size = 1000) -> List<Text> {
-  letters.char_list().map(name => "{folder}/{name} = {"x".repeat(bytes)}")
-}
-
-fn links_in(folder: Str, target: Str, letters: Str) -> List<Text> {
-  letters.char_list().map(name => "{folder}/{name} -> ../{target}/{name}")
-}
-
-// The lines of the report that are about the table.
-fn table_at(limit: Int) -> List<Text> {
-  decisions("--fallbacks --limit {limit}").filter(line => not line.starts_with("output"))
 }
 
 test "an alias takes the place of a fallback whose savings the limit hardly needs" with scenarios {
@@ -471,7 +399,7 @@ test "folders don't match just because their files have the same bytes" with sce
 
 test "a copy of a matching folder keeps its own mode" with scenarios {
   with_source(languages(), () => {
-    main_host().run_function(() => file_details.chmod("app/ta", 0o700))
+    set_mode("app/ta", 0o700)
     expect run_command("write app out --fallbacks --limit 1MB").exit_code == 0
     main_host().run_function(() => {
       expect file_details.metadata("out/ta", follow: false)?.mode == 0o700
@@ -486,7 +414,7 @@ fn with_private_draft(scene: fn()) {
     + links_in("draft", "shared", "abc")
     + links_in("hi", "shared", "abc")
   with_source(lines, () => {
-    main_host().run_function(() => file_details.chmod("app/draft", 0o700))
+    set_mode("app/draft", 0o700)
     scene()
   })
 }
@@ -523,7 +451,7 @@ test "a lookup may pass through a private folder, if it ends in an open one" wit
 test "an alias into a private folder is fine if it takes a file from nobody" with scenarios {
   with_private_draft(() => {
     (path, mode) = each(("app/shared/a", 0o600), ("app", 0o700), ("app/draft", 0o711))
-    main_host().run_function(() => file_details.chmod(system.any_path(path), mode))
+    set_mode(path, mode)
     write_file("list", "draft/a")
     expect decisions("--startup list --limit 4200").has("alias: shared/a -> draft/a")
   })
@@ -562,7 +490,7 @@ test "the table takes no file from someone who could read its copy" (seed: u64) 
         folder_modes[rng.below(if node == 0 { 4 } else { 7 })]
       }
 
-      main_host().run_function(() => file_details.chmod(system.any_path("app/{path}"), mode))
+      set_mode("app/{path}", mode)
     }
 
     write_file("list", startup.map(names => "./{names.join("/")}").join("\n"))
@@ -819,7 +747,7 @@ test "find lets the top folder fall back" with scenarios {
 test "what can't be read fails the run, and isn't left out" with scenarios {
   with_source(shop, () => {
     path = each("app/shared", "app/shared/logo")
-    main_host().run_function(() => file_details.chmod(system.any_path(path), 0))
+    set_mode(path, 0)
     result = run_command("write app out")
     expect result.exit_code == 2 and result.stderr.contains("denied")
     expect not exists("out")
