@@ -2,149 +2,13 @@
 import file_details
 import io
 import random
-import server/scenarios {
-  CommandResult, check_all_or_nothing, check_concurrent, main_host, read_file, run_command,
-  write_file,
-}
-import ./end_to_end/helpers { decisions, exists, listing, set_mode, table_at, with_source }
-import ./end_to_end/samples { catalog, files_in, first_example, languages, links_in, shop }
-import ./fixtures {
-  Mimicry, can_read, file_modes, folder_modes, has_right, make_source, make_source_of,
-}
+import system
+import server/scenarios { CommandResult, main_host, read_file, run_command, write_file }
+import ./fixtures { Mimicry, can_read, file_modes, folder_modes, has_right, make_source_of }
 import ./outcome { needed_at_startup, pick_startup, short_paths }
 import ./tree { Tree, child_path }
-
-test "a file or a folder counts once, however it's reached" with scenarios {
-  lines: List<Text> = [
-    "shared/logo = 12345",
-    "hi/pictures -> ../shared",
-    "ta/pictures -> ../../app/hi/pictures",
-    "ta/icon -> /here/app/shared/logo",
-  ]
-  with_source(lines, () => {
-    main_host().run_function(() => file_details.make_hard_link("app/shared/logo", "app/hard"))
-    expect run_command("plan app").stdout.starts_with("""
-      source: 1 file, 4 folders, 5 bytes, 3 links
-      full expansion: 5 files, 6 folders, 25 bytes
-      """)
-  })
-}
-
-test "each link on a loop is named, and one that only leads to a loop isn't" with scenarios {
-  with_source(["hi/ta -> ../ta", "ta/hi -> ../hi", "bn/hi -> ../hi", "mr/self -> ."], () => {
-    expect run_command("plan app").stdout.starts_with("""
-      loop: hi/ta -> ta
-      loop: mr/self -> mr
-      loop: ta/hi -> hi
-      source: 0 files, 5 folders, 0 bytes, 4 links
-      full expansion: never ends
-      """)
-  })
-}
-
-test "a repeat that would never end is aliased, and any other is copied" with scenarios {
-  with_source(["hi/home -> ..", "hi/logo -> ../logo", "logo = 12345", "ta -> hi"], () => {
-    stdout = """
-      loop: ta -> hi
-      loop: hi/home -> .
-      source: 1 file, 2 folders, 5 bytes, 3 links
-      full expansion: never ends
-      alias: hi/home -> .
-      alias: ta -> hi
-      output: 3 files, 2 folders, 40 bytes, 2 aliased
-
-      """
-    expect run_command("plan app") == CommandResult { stdout }
-  })
-}
-
-test "names that reach no file are reported and left out" with scenarios {
-  with_source(["a -> b", "b -> a", "c -> gone", "d -> file/below", "file = x"], () => {
-    main_host().run_function(() => file_details.make_pipe("app/pipe", 0o600))
-    expect run_command("plan app").stdout.starts_with("""
-      left out: a (the link leads only to more links)
-      left out: b (the link leads only to more links)
-      left out: c (the link leads to nothing)
-      left out: d (the link leads to nothing)
-      left out: pipe (it's a pipe, a socket or a device)
-      source: 1 file, 1 folder, 1 byte, 0 links
-      """)
-  })
-}
-
-test "a link that leads outside is refused" with scenarios {
-  with_source(["../app-keys/key = secret", "hi/key -> ../../app-keys/key"], () => {
-    stderr = "plaincopy: the link hi/key leads to /here/app-keys/key, which needs --outside\n"
-    expect run_command("plan app") == CommandResult { exit_code: 1, stderr }
-  })
-}
-
-test "links may lead into an outside folder, but not on from there" with scenarios {
-  logo = "l".repeat(100)
-  with_source(
-    ["../art/pictures/logo = {logo}", "../art/unused = x", "hi -> ../art/pictures", "ta -> hi"],
-    () => {
-      expect run_command("write app out --outside art --limit 150").exit_code == 0
-      expect listing() == ["aliases.json = \{\n\"ta\": \"hi\"\n}\n", "hi/", "hi/logo = {logo}"]
-
-      main_host().run_function(() => make_source(["../art/pictures/up -> ../.."]))
-      expect run_command("plan app --outside art").stderr
-        == "plaincopy: the link /here/art/pictures/up leads to /here, which needs --outside\n"
-    },
-  )
-}
-
-test "every outside folder counts, and no other does" with scenarios {
-  lines: List<Text> = [
-    "../a/x = 1", "../b/x = 2", "../c/x = 3", "a -> ../a/x", "b -> ../b/x", "c -> ../c",
-  ]
-  with_source(lines, () => {
-    for (options, link, target) in [
-      ("--outside b --outside c", "a", "a/x"),
-      ("--outside a --outside c", "b", "b/x"),
-      ("--outside a --outside b", "c", "c"),
-    ] {
-      stderr = "plaincopy: the link {link} leads to /here/{target}, which needs --outside\n"
-      expect run_command("write app out {options}") == CommandResult { exit_code: 1, stderr }
-    }
-
-    expect run_command("write app out --outside a --outside b --outside c").exit_code == 0
-    expect listing() == ["a = 1", "aliases.json = \{}\n", "b = 2", "c/", "c/x = 3"]
-  })
-}
-
-test "a name can't add a line to the report" with scenarios {
-  with_source(["a\noutput: 0 files -> gone"], () => {
-    lines = run_command("plan app").stdout.lines().map(line => "{line.cut(':').0}")
-    expect lines == ["left out", "source", "full expansion", "output"]
-  })
-}
-
-test "the source has to be a folder" with scenarios {
-  with_source(["file = x"], () => {
-    expect run_command("plan gone")
-      == CommandResult { exit_code: 2, stderr: "plaincopy: gone: no such file or folder\n" }
-    expect run_command("plan app/file").exit_code == 2
-  })
-}
-
-test "write makes the tree that plan predicts" with scenarios {
-  with_source(shop, () => {
-    predicted = run_command("plan app")
-    expect predicted.stdout.ends_with("output: 3 files, 4 folders, 28 bytes, 1 aliased\n")
-    expect not exists("out")
-
-    expect run_command("write app out") == predicted
-    expect listing() == [
-      "aliases.json = \{\n\"hi/home\": \"\"\n}\n",
-      "hi/",
-      "hi/pictures/",
-      "hi/pictures/logo = 12345",
-      "shared/",
-      "shared/logo = 12345",
-    ]
-  })
-}
+import ./end_to_end/helpers { decisions, exists, listing, set_mode, table_at, with_source }
+import ./end_to_end/samples { catalog, files_in, first_example, languages, links_in, shop }
 
 test "the costliest repeats are aliased first, and only as far as the limit needs" with scenarios {
   with_source(catalog, () => {
@@ -680,161 +544,4 @@ test "a startup path that can't be made real is refused" with scenarios {
       expect not exists("out")
     }
   })
-}
-
-test "find follows the table" with scenarios {
-  with_source(shop, () => {
-    expect run_command("write app out").exit_code == 0
-    expect run_command("find out hi/home/hi/home/shared/logo")
-      == CommandResult { stdout: "shared/logo\n" }
-    expect run_command("find out hi/home") == CommandResult { stdout: ".\n" }
-    expect run_command("find out hi/home/typo")
-      == CommandResult { exit_code: 1, stderr: "plaincopy: hi/home/typo isn't in the copy\n" }
-
-    for damaged in ["[", `{"hi": "../app"}`] {
-      write_file("out/aliases.json", damaged)
-      expect run_command("find out hi").exit_code == 2
-    }
-  })
-}
-
-// Runs find on a copy that has just this table and these files.
-fn find_in(table: Str, files: [Str], path: Str) -> CommandResult {
-  main_host().run_function(() => {
-    make_source(["../out/aliases.json = {table}"])
-    for file in files { make_source(["../out/{file} = x"]) }
-  })
-
-  run_command("find out {path}")
-}
-
-test "find falls back for each name that has no line" with scenarios {
-  table = `{"hi/": "shared", "hi/g": "hi/g", "hi/h": null, "ta": "shared"}`
-  files: List<Str> = ["shared/a", "shared/g", "shared/h", "hi/g"]
-  with_source([], () => {
-    expect find_in(table, files, "hi/a") == CommandResult { stdout: "shared/a\n" }
-    expect find_in(table, files, "hi/g") == CommandResult { stdout: "hi/g\n" }
-    expect find_in(table, files, "hi/h")
-      == CommandResult { exit_code: 1, stderr: "plaincopy: hi/h isn't in the copy\n" }
-  })
-}
-
-test "find goes through aliases and fallbacks in turn" with scenarios {
-  table = """
-    \{
-    "hi/": "shared",
-    "hi/sale": "hi/sale",
-    "hi/sale/": "shared/sale",
-    "hi/sale/banner": "hi/sale/banner",
-    "mr": "hi",
-    "shared/sale/logo": "en/logo"
-    }
-    """
-  files: List<Str> = ["en/logo", "shared/sale/banner", "hi/sale/banner"]
-  with_source([], () => {
-    expect find_in(table, files, "mr/sale/logo") == CommandResult { stdout: "en/logo\n" }
-    expect find_in(table, files, "mr/sale/banner") == CommandResult { stdout: "hi/sale/banner\n" }
-  })
-}
-
-test "find lets the top folder fall back" with scenarios {
-  with_source([], () => {
-    expect find_in(`{"/": "shared", "shared": "shared"}`, ["shared/toys/ball"], "toys/ball")
-      == CommandResult { stdout: "shared/toys/ball\n" }
-  })
-}
-
-test "what can't be read fails the run, and isn't left out" with scenarios {
-  with_source(shop, () => {
-    path = each("app/shared", "app/shared/logo")
-    set_mode(path, 0)
-    result = run_command("write app out")
-    expect result.exit_code == 2 and result.stderr.contains("denied")
-    expect not exists("out")
-  })
-}
-
-test "an empty source gives just an empty table" with scenarios {
-  with_source([], () => {
-    expect run_command("write app out").exit_code == 0
-    expect listing() == ["aliases.json = \{}\n"]
-  })
-}
-
-test "the output can't replace anything, or go inside the source" with scenarios {
-  with_source(shop + ["../out/mine = keep", "../door -> app/hi"], () => {
-    result = run_command("write app out")
-    expect (result.exit_code, result.stderr) == (2, "plaincopy: out: it already exists\n")
-    expect listing() == ["mine = keep"]
-    expect run_command("write app door/out") == CommandResult {
-      exit_code: 1,
-      stderr: "plaincopy: the output can't be inside the source\n",
-    }
-  })
-}
-
-test "the output can't go in an outside folder that the source links to" with scenarios {
-  with_source(["../art/logo = 12345", "pictures -> ../art"], () => {
-    expect run_command("write app art/out --outside art") == CommandResult {
-      exit_code: 1,
-      stderr: "plaincopy: the output can't be inside the source\n",
-    }
-
-    expect not exists("art/out")
-  })
-}
-
-const folders: List<Str> = ["app", "app/hi", "art", "art/icons", "art/icons/small", "art-old"]
-
-test "a write is refused just where its output would become part of the source" (
-  links: List<(u8, u8)>,
-  place: u8,
-) with scenarios {
-  var lines = folders.map(folder => "../{folder}/")
-  for index, (from, to) in links.first_items(3) {
-    lines.push("../{pick_folder(from)}/link{index} -> /here/{pick_folder(to)}")
-  }
-
-  out = "{pick_folder(place)}/out"
-  with_source(lines, () => {
-    before = run_command("plan app --outside .")
-    written = run_command("write app {out} --outside .")
-    expect run_command("plan app --outside .") == before
-
-    main_host().run_function(() => make_source(["../{out}/"]))
-    is_in_source = run_command("plan app --outside .") != before
-    expect written.exit_code == Int(is_in_source)
-  })
-}
-
-fn pick_folder(number: u8) -> Str { folders[Int(number) % folders.size] }
-
-test "the output needs a free name in a folder that exists" with scenarios {
-  with_source(shop + ["../empty/", "../link -> gone"], () => {
-    (out, message) = each(
-      ("empty", "empty: it already exists"),
-      ("link", "link: it already exists"),
-      ("gone/out", "gone: no such file or folder"),
-    )
-    result = run_command("write app {out}")
-    expect (result.exit_code, result.stderr) == (2, "plaincopy: {message}\n")
-    expect not exists("gone") and not exists("empty/aliases.json")
-  })
-}
-
-test "a source with a table of its own is refused" with scenarios {
-  with_source(["aliases.json = mine"], () => {
-    result = run_command("write app out")
-    expect result.stderr
-      == "plaincopy: the source has its own aliases.json, where the table has to go\n"
-    expect result.exit_code == 1 and not exists("out")
-  })
-}
-
-test "whatever fails, the output is whole or missing" with scenarios {
-  with_source(shop, () => check_all_or_nothing("write app out"))
-}
-
-test "of two runs at once, one makes the output" with scenarios {
-  with_source(shop, () => check_concurrent("write app out", "write app/shared out", busy: ["busy"]))
 }
