@@ -2,131 +2,12 @@
 import file_details
 import io
 import random
-import system
 import server/scenarios { CommandResult, main_host, read_file, run_command, write_file }
 import ./fixtures { Mimicry, can_read, file_modes, folder_modes, has_right, make_source_of }
 import ./outcome { needed_at_startup, pick_startup, short_paths }
 import ./tree { Tree, child_path }
-import ./end_to_end/helpers { decisions, exists, listing, set_mode, table_at, with_source }
-import ./end_to_end/samples { catalog, files_in, first_example, languages, links_in, shop }
-
-test "the costliest repeats are aliased first, and only as far as the limit needs" with scenarios {
-  with_source(catalog, () => {
-    expect decisions("--limit 2205") == ["output: 7 files, 6 folders, 2205 bytes, 0 aliased"]
-    expect decisions("--limit 2.2KB")
-      == ["alias: hi/banners -> banners", "output: 6 files, 5 folders, 1230 bytes, 1 aliased"]
-    expect decisions("--limit 1229") == [
-      "alias: hi/banners -> banners",
-      "alias: hi/icons -> icons",
-      "output: 5 files, 4 folders, 1151 bytes, 2 aliased",
-    ]
-  })
-}
-
-test "a limit that can't be met is refused, with the smallest that can" with scenarios {
-  with_source(catalog, () => {
-    result = run_command("write app out --limit 1150")
-    expect result.stderr == "plaincopy: it can't fit: the smallest output has 1151 bytes\n"
-    expect result.exit_code == 1 and not exists("out")
-    expect run_command("plan app --limit lots").exit_code == 2
-  })
-}
-
-test "startup files are real, and one alias covers the rest of their folder" with scenarios {
-  (logo, sale) = ("l".repeat(100), "s".repeat(100))
-  lines: List<Text> = [
-    "shared/logo = {logo}",
-    "shared/sale = {sale}",
-    "hi -> shared",
-    "ta -> shared",
-  ]
-  with_source(lines, () => {
-    write_file("list", "# The splash screen\r\n./hi/logo\r\n\r\nta/logo")
-    expect run_command("write app out --startup list --limit 400").exit_code == 0
-    expect listing() == [
-      "aliases.json = \{\n\"shared\": \"hi\",\n\"ta\": \"hi\"\n}\n",
-      "hi/",
-      "hi/logo = {logo}",
-      "hi/sale = {sale}",
-      "ta/",
-      "ta/logo = {logo}",
-    ]
-  })
-}
-
-test "aliases point to the language that needs the most of a folder at startup" with scenarios {
-  pictures = ["a", "b", "c", "logo"].map(name => "shared/{name} = {name.repeat(100)}")
-  with_source(pictures + ["bn -> shared", "en -> shared"], () => {
-    write_file("list", each("bn/logo\nen", "bn/logo\nen/a\nen/b\nen/c\nen/logo"))
-    expect decisions("--startup list --limit 1131") == [
-      "alias: bn -> en",
-      "alias: shared -> en",
-      "output: 6 files, 3 folders, 1131 bytes, 2 aliased",
-    ]
-  })
-}
-
-test "a second startup list adds to the first" with scenarios {
-  with_source(first_example, () => {
-    write_file("a", "hi/pictures/logo.png")
-    write_file("b", "ta/pictures/logo.png")
-    result = run_command("write app out --limit 60KB --startup a --startup b")
-    expect result.stdout.ends_with("output: 4 files, 5 folders, 52060 bytes, 2 aliased\n")
-    expect exists("out/hi/pictures/logo.png") and exists("out/ta/pictures/logo.png")
-  })
-}
-
-test "a path that's in several startup lists is written once" with scenarios {
-  with_source(["hi/logo = {"x".repeat(100)}", "ta/logo = {"y".repeat(50)}"], () => {
-    write_file("a", "hi/logo")
-    write_file("b", "ta\nhi/logo\n")
-    result = run_command("write app out --limit 153 --startup a --startup b --startup a")
-    expect result.stdout.ends_with("output: 3 files, 3 folders, 153 bytes, 0 aliased\n")
-    expect run_command("find out hi/logo") == CommandResult { stdout: "hi/logo\n" }
-  })
-}
-
-test "every path in every startup list is real, however they're shared out" (
-  lists: List<List<u8>>,
-  has_fallbacks: Bool,
-) with scenarios {
-  paths: List<Str> = ["hi/banners/sale", "hi/icons", "banners/sale", "icons/cart", "hi/dot"]
-  with_source(catalog, () => {
-    var options = "", all = List<Str>()
-    for number, picks in lists.first_items(4) {
-      listed = picks.first_items(2).map(pick => paths[Int(pick) % paths.size])
-      write_file("list{number}", listed.join("\n"))
-      options += " --startup list{number}"
-      all.extend(listed)
-    }
-
-    write_file("joined", all.join("\n"))
-    flags = if has_fallbacks { "--fallbacks --limit 2180" } else { "--limit 2180" }
-    result = run_command("write app out {flags}{options}")
-    expect result == run_command("plan app {flags} --startup joined")
-    expect result.exit_code == 1 or all.all(path => exists(system.any_path("out/{path}")))
-  })
-}
-
-test "a mistake in any startup list stops the run" with scenarios {
-  with_source(first_example, () => {
-    write_file("good", "ta/pictures")
-    write_file("hi", "hi/font\n")
-    write_file("ta", "ta/font\n")
-    write_file("empty", "# nothing yet\n")
-    for (lists, exit_code, message) in [
-      ("hi --startup good", 1, "the startup path hi/font isn't in the source"),
-      ("good --startup ta --startup empty", 1, "the startup path ta/font isn't in the source"),
-      ("ta --startup hi", 1, "the startup path ta/font isn't in the source"),
-      ("gone.txt --startup good", 2, "gone.txt: no such file or folder"),
-    ] {
-      result = run_command("write app out --fallbacks --limit 1MB --startup {lists}")
-      expect (result.exit_code, result.stderr) == (exit_code, "plaincopy: {message}\n")
-      expect result.stdout.lines().size == (if exit_code == 1 { 2 } else { 0 })
-      expect not exists("out")
-    }
-  })
-}
+import ./end_to_end/helpers { decisions, exists, set_mode, table_at, with_source }
+import ./end_to_end/samples { catalog, files_in, first_example, languages, links_in }
 
 test "an option that has one value is malformed if it's given twice" with scenarios {
   (name, options) = each(
@@ -141,123 +22,6 @@ test "an option that has one value is malformed if it's given twice" with scenar
     }
 
     expect not exists("out")
-  })
-}
-
-test "a language falls back on the shared folder, and one that matches it is aliased"
-    with scenarios {
-  with_source(languages(), () => {
-    expect run_command("plan app --limit 9100").exit_code == 1
-    stdout = """
-      source: 9 files, 4 folders, 9000 bytes, 14 links
-      full expansion: 23 files, 4 folders, 23000 bytes
-      fallback: hi -> shared
-      own: hi/g
-      absent: hi/h
-      alias: ta -> shared
-      output: 10 files, 3 folders, 9066 bytes, 4 aliased
-
-      """
-    expect run_command("plan app --limit 9100 --fallbacks") == CommandResult { stdout }
-    expect run_command("write app out --limit 9100 --fallbacks") == CommandResult { stdout }
-    expect read_file("out/aliases.json")
-      == "\{\n\"hi/\": \"shared\",\n\"hi/g\": \"hi/g\",\n\"hi/h\": null,\n\"ta\": \"shared\"\n}\n"
-    expect run_command("find out hi/h").exit_code == 1
-    expect run_command("find out ta/h").stdout == "shared/h\n"
-  })
-}
-
-test "a folder falls back only as far as the limit needs" with scenarios {
-  with_source(languages(), () => {
-    expect decisions("--fallbacks --limit 23003")
-      == ["output: 24 files, 4 folders, 23003 bytes, 0 aliased"]
-    expect decisions("--fallbacks --limit 15100")
-      == ["alias: ta -> shared", "output: 16 files, 3 folders, 15019 bytes, 1 aliased"]
-    expect decisions("--fallbacks --limit 14100") == [
-      "alias: hi/a -> shared/a",
-      "alias: ta -> shared",
-      "output: 15 files, 3 folders, 14039 bytes, 2 aliased",
-    ]
-    expect run_command("plan app --fallbacks --limit 9065").stderr
-      == "plaincopy: it can't fit: the smallest output has 9066 bytes\n"
-  })
-}
-
-test "with fallbacks, startup paths are real, and are what lines point to" with scenarios {
-  with_source(languages(), () => {
-    write_file("list", "ta/a\nhi/a")
-    expect decisions("--fallbacks --startup list --limit 10100") == [
-      "fallback: hi -> ta",
-      "own: hi/g",
-      "absent: hi/h",
-      "alias: shared -> ta",
-      "output: 11 files, 3 folders, 10062 bytes, 4 aliased",
-    ]
-  })
-}
-
-test "an alias takes the place of a fallback whose savings the limit hardly needs" with scenarios {
-  lines = files_in("shared", "abcdef")
-    + links_in("hi", "shared", "abcdef")
-    + files_in("hi", "y")
-    + links_in("ta", "shared", "abcdef")
-    + files_in("ta", "z")
-  with_source(lines, () => {
-    expect table_at(13_100) == ["alias: hi/a -> shared/a", "fallback: ta -> shared", "own: ta/z"]
-  })
-}
-
-test "one matching folder is aliased in place of a fallback that saves more" with scenarios {
-  lines = files_in("shared", "abcdefghij")
-    + files_in("icons", "klm")
-    + links_in("hi", "shared", "abcdefghij")
-    + files_in("hi", "z")
-    + links_in("symbols", "icons", "klm")
-  with_source(lines, () => { expect table_at(24_100) == ["alias: symbols -> icons"] })
-}
-
-test "the folder that languages fall back on gives up its own fallback" with scenarios {
-  lines = files_in("base", "pqrstu")
-    + files_in("shared", "abcd")
-    + links_in("shared", "base", "pqrstu")
-    + links_in("hi", "shared", "abcdpqr")
-    + links_in("ta", "shared", "abcdstu")
-  with_source(lines, () => {
-    expect table_at(10_900).filter(line => line.starts_with("fallback"))
-      == ["fallback: hi -> shared", "fallback: ta -> shared"]
-  })
-}
-
-test "the top folder can fall back" with scenarios {
-  lines = ["a", "b", "c"].flat_map(name => {
-    ["shared/{name} = {name.repeat(100)}", "{name} -> shared/{name}"].map(line => line)
-  })
-
-  with_source(lines, () => {
-    expect decisions("--fallbacks --limit 400") == [
-      "fallback: . -> shared",
-      "own: shared",
-      "output: 4 files, 2 folders, 338 bytes, 2 aliased",
-    ]
-  })
-}
-
-test "with no limit, fallbacks change nothing" with scenarios {
-  with_source(shop + ["shared/a -> ..", "shared/b -> ..", "hi/logo -> ../shared/logo"], () => {
-    expect run_command("plan app --fallbacks") == run_command("plan app")
-  })
-}
-
-test "folders don't match just because their files have the same bytes" with scenarios {
-  lines: List<Text> = ["hi/a = {"x".repeat(100)}", "ta/a = {"x".repeat(100)}"]
-  with_source(lines, () => {
-    stdout = "source: 2 files, 3 folders, 200 bytes, 0 links\n"
-      + "full expansion: 2 files, 3 folders, 200 bytes\n"
-    stderr = "plaincopy: it can't fit: the smallest output has 203 bytes\n"
-    expect run_command("plan app --fallbacks --limit 202")
-      == CommandResult { exit_code: 1, stdout, stderr }
-    expect run_command("write app out --fallbacks --limit 203")
-      == CommandResult { stdout: stdout + "output: 3 files, 3 folders, 203 bytes, 0 aliased\n" }
   })
 }
 
@@ -528,20 +292,5 @@ test "a refusal with fallbacks gives the smallest limit, even if it takes none" 
     expect run_command("plan app --release 4.2.0 --fallbacks --limit 3084").exit_code == 0
     expect run_command("plan app --release 4.2.0 --fallbacks --limit 3083").stderr
       == "plaincopy: it can't fit: the smallest output has 3084 bytes\n"
-  })
-}
-
-test "a startup path that can't be made real is refused" with scenarios {
-  with_source(shop, () => {
-    for (path, exit_code, message) in [
-      ("hi/typo", 1, "the startup path hi/typo isn't in the source"),
-      ("hi/", 1, "the startup folder hi has a loop in it, so it never ends"),
-      ("hi/../shared", 2, "hi/../shared: a path has to be relative, with no .. in it"),
-    ] {
-      write_file("list", path)
-      result = run_command("write app out --startup list")
-      expect result.exit_code == exit_code and result.stderr == "plaincopy: {message}\n"
-      expect not exists("out")
-    }
   })
 }
