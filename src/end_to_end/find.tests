@@ -65,3 +65,11 @@ test "find lets the top folder fall back" with scenarios {
       == CommandResult { stdout: "shared/toys/ball\n" }
   })
 }
+
+test "find names the table if it can't read it" with scenarios {
+  with_source([], () => {
+    result = find_in("[", ["hi/logo"], "hi/logo")
+    expect result.exit_code == 2 and result.stdout == ""
+    expect result.stderr.starts_with("plaincopy: aliases.json: ")
+  })
+}

@@ -22,6 +22,10 @@ pub fn set_mode(path: Str, mode: Int) {
 
 pub fn exists(path: Path) -> Bool { main_host().run_function(() => io.exists(path)) }
 
+pub fn names_in(folder: Path) -> List<Text> {
+  main_host().run_function(() => io.list_names(folder))
+}
+
 // Each path below out, with a file's contents.
 pub fn listing() -> List<Text> {
   main_host().run_function(() => {

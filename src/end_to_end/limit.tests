@@ -1,5 +1,5 @@
 // The option `--limit`.
-import server/scenarios { run_command }
+import server/scenarios { CommandResult, run_command, write_file }
 import ./helpers { decisions, exists, with_source }
 import ./samples { catalog }
 
@@ -22,5 +22,19 @@ test "a limit that can't be met is refused, with the smallest that can" with sce
     expect result.stderr == "plaincopy: it can't fit: the smallest output has 1151 bytes\n"
     expect result.exit_code == 1 and not exists("out")
     expect run_command("plan app --limit lots").exit_code == 2
+  })
+}
+
+test "1KiB is 1,024 bytes, and 1KB is 1,000" with scenarios {
+  with_source(["hi/aliases.json = {"x".repeat(1000)}", "ta/logo = {"y".repeat(21)}"], () => {
+    findings = "source: 2 files, 3 folders, 1021 bytes, 0 links\n"
+      + "full expansion: 2 files, 3 folders, 1021 bytes\n"
+    write_file("list", "# The splash screen\r\n./hi//aliases.json\r\n\r\nta/\r\n")
+    expect run_command("write app out --limit 1KiB --startup list")
+      == CommandResult { stdout: findings + "output: 3 files, 3 folders, 1024 bytes, 0 aliased\n" }
+
+    stderr = "plaincopy: it can't fit: the smallest output has 1024 bytes\n"
+    expect run_command("plan app --limit 1KB --fallbacks")
+      == CommandResult { exit_code: 1, stdout: findings, stderr }
   })
 }

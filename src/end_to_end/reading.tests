@@ -2,7 +2,7 @@
 import file_details
 import server/scenarios { CommandResult, main_host, run_command }
 import ../fixtures { make_source }
-import ./helpers { exists, listing, set_mode, with_source }
+import ./helpers { exists, listing, names_in, set_mode, with_source }
 import ./samples { shop }
 
 test "a file or a folder counts once, however it's reached" with scenarios {
@@ -129,11 +129,27 @@ test "what can't be read fails the run, and isn't left out" with scenarios {
   })
 }
 
+test "plan passes a file that can't be read, but not a folder" with scenarios {
+  with_source(shop, () => {
+    predicted = run_command("plan app")
+    set_mode("app/shared/logo", 0)
+    expect predicted.exit_code == 0 and run_command("plan app") == predicted
+
+    set_mode("app/shared", 0)
+    expect run_command("plan app").exit_code == 2
+  })
+}
+
 test "a source with a table of its own is refused" with scenarios {
-  with_source(["aliases.json = mine"], () => {
-    result = run_command("write app out")
-    expect result.stderr
-      == "plaincopy: the source has its own aliases.json, where the table has to go\n"
-    expect result.exit_code == 1 and not exists("out")
+  (others, counts) = each<(List<Text>, Str)>(
+    ([], "1 file, 1 folder, 4 bytes"),
+    (["hi/logo = 12345"], "2 files, 2 folders, 9 bytes"),
+  )
+  with_source(others + ["aliases.json = mine"], () => {
+    before = names_in(".")
+    stdout = "source: {counts}, 0 links\nfull expansion: {counts}\n"
+    stderr = "plaincopy: the source has its own aliases.json, where the table has to go\n"
+    expect run_command("write app out") == CommandResult { exit_code: 1, stdout, stderr }
+    expect names_in(".") == before
   })
 }

@@ -1,6 +1,6 @@
 // The option `--release`.
 import server/scenarios { CommandResult, read_file, run_command, write_file }
-import ./helpers { decisions, exists, table_at, with_source }
+import ./helpers { decisions, exists, names_in, table_at, with_source }
 import ./samples { catalog, files_in, first_example, links_in }
 
 test "a release is named in the report and in the table, and its bytes count" with scenarios {
@@ -76,6 +76,7 @@ test "a release is refused if its entry would hide a path or add one" with scena
   adds = "--release would make the path version lead to the source's 4.2.0"
   (lines, message) = each<(List<Text>, Str)>(
     (["version = 1"], hides),
+    (["version = 4.1", "hi/logo = 12345"], hides),
     (["version/logo = 1"], hides),
     (["version -> logo", "logo = 1"], hides),
     (["version = 1", "4.2.0 = 2"], hides),
@@ -83,10 +84,11 @@ test "a release is refused if its entry would hide a path or add one" with scena
     (["4.2.0/logo = 1"], adds),
   )
   with_source(lines, () => {
+    before = names_in(".")
     for options in ["", "--limit 0", "--fallbacks --limit 1MB"] {
       result = run_command("write app out --release 4.2.0 {options}")
       expect result.exit_code == 1 and result.stderr == "plaincopy: {message}\n"
-      expect result.stdout.lines().size == 2 and not exists("out")
+      expect result.stdout.lines().size == 2 and names_in(".") == before
     }
 
     expect run_command("write app out").exit_code == 0

@@ -66,6 +66,14 @@ test "a startup path that can't be made real is refused" with scenarios {
   })
 }
 
+test "a startup path with .. in it stops the run before anything is printed" with scenarios {
+  with_source(["hi/logo = 12345"], () => {
+    write_file("list", "hi/../hi/logo\n")
+    stderr = "plaincopy: hi/../hi/logo: a path has to be relative, with no .. in it\n"
+    expect run_command("plan app --startup list") == CommandResult { exit_code: 2, stderr }
+  })
+}
+
 test "a second startup list adds to the first" with scenarios {
   with_source(first_example, () => {
     write_file("a", "hi/pictures/logo.png")

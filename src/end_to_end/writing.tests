@@ -3,7 +3,7 @@ import server/scenarios {
   CommandResult, check_all_or_nothing, check_concurrent, main_host, run_command,
 }
 import ../fixtures { make_source }
-import ./helpers { exists, listing, with_source }
+import ./helpers { exists, listing, names_in, with_source }
 import ./samples { shop }
 
 test "write makes the tree that plan predicts" with scenarios {
@@ -40,6 +40,25 @@ test "the output can't replace anything, or go inside the source" with scenarios
       exit_code: 1,
       stderr: "plaincopy: the output can't be inside the source\n",
     }
+  })
+}
+
+test "a write that's refused leaves nothing behind" with scenarios {
+  with_source(["hi/logo = 12345", "../out/mine = keep"], () => {
+    before = names_in(".")
+    inside = "plaincopy: the output can't be inside the source\n"
+    expect run_command("write app app/hi/out") == CommandResult { exit_code: 1, stderr: inside }
+    expect names_in("app/hi") == ["logo"]
+
+    stdout = """
+      source: 1 file, 2 folders, 5 bytes, 0 links
+      full expansion: 1 file, 2 folders, 5 bytes
+      output: 2 files, 2 folders, 8 bytes, 0 aliased
+
+      """
+    stderr = "plaincopy: out: it already exists\n"
+    expect run_command("write app out") == CommandResult { exit_code: 2, stdout, stderr }
+    expect names_in(".") == before and listing() == ["mine = keep"]
   })
 }
 
