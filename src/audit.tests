@@ -1,17 +1,13 @@
+import ./fixtures { link, stored }
 import ./totals { Totals }
-import ./tree { Entry }
 
 // hi links to shared's a, has its own b, and has no c.
 fn source() -> Tree {
   Tree {
     nodes: [
-      :folder([Entry { name: "hi", node: 1 }, Entry { name: "shared", node: 2 }]),
-      :folder([Entry { name: "a", node: 3, is_link: true }, Entry { name: "b", node: 6 }]),
-      :folder([
-        Entry { name: "a", node: 3 },
-        Entry { name: "b", node: 4 },
-        Entry { name: "c", node: 5 },
-      ]),
+      :folder([stored("hi", 1), stored("shared", 2)]),
+      :folder([link("a", 3), stored("b", 6)]),
+      :folder([stored("a", 3), stored("b", 4), stored("c", 5)]),
       :file(1),
       :file(1),
       :file(1),

@@ -1,6 +1,6 @@
 import random
 import ./aliases { Alias }
-import ./fixtures { Mimicry, do_match, doubling_chain, renamed }
+import ./fixtures { TreeOfLookalikes, do_match, doubling_chain, link, renamed, stored }
 import ./outcome { bytes_of, check_outcome, join, needed_at_startup, next_path, pick_startup }
 import ./release
 import ./tree { Entry, Node, parse_path }
@@ -68,7 +68,7 @@ fn is_alias(key: Str, target: Text?) -> Bool {
   not key.ends_with("/") and target is some(other) and other != key
 }
 
-// The table once this folder falls back on the other, by the ticket's words. Its aliases stay for
+// The table once this folder falls back on the other, by README.md's words. Its aliases stay for
 // the names that differ.
 fn Case.with_fallback(self, table: Table, folder: Str, other: Str) -> Table {
   sizes = expansion.full_sizes(@tree)
@@ -141,7 +141,7 @@ fn Case.check_choice(self, chosen: Plan, limit: u64) {
 }
 
 test "the rules hold at each limit from the smallest up" (
-  recipe: Mimicry,
+  recipe: TreeOfLookalikes,
   picks: List<u8>,
   extras: (u8, u16),
 ) {
@@ -151,7 +151,7 @@ test "the rules hold at each limit from the smallest up" (
 // Generated recipes are mostly short, and the rules only get in each other's way in a crowded tree.
 test "the rules hold in crowded trees" (seed: u64) {
   var rng = random.new(seed)
-  recipe = Mimicry.drawn(edit rng)
+  recipe = TreeOfLookalikes.drawn(edit rng)
   picks = rng.bytes(Size(rng.below(4)))
   check_limits(recipe.tree(), picks, (u8(rng.below(256)), u16(rng.below(65536))))
 }
@@ -166,13 +166,13 @@ fn with_links_at_top(inner: Tree) -> Tree {
 
   var names = moved[0].entries().filter(entry => entry.name != "version")
   for edit entry in names { entry.is_link = true }
-  names.push(real("shared", 1))
+  names.push(stored("shared", 1))
   Tree { nodes: [Node.folder(names)] + moved }
 }
 
 test "the rules hold with a release, where folders below the top have a version" (seed: u64) {
   var rng = random.new(seed)
-  tree = with_links_at_top(renamed(Mimicry.drawn(edit rng).tree(), "a", "version"))
+  tree = with_links_at_top(renamed(TreeOfLookalikes.drawn(edit rng).tree(), "a", "version"))
   picks = rng.bytes(Size(rng.below(4)))
   check_limits(tree, picks, (u8(rng.below(256)), u16(rng.below(65536))), "4.2.0")
 }
@@ -200,20 +200,16 @@ fn check_limits(tree: Tree, picks: [u8], extras: (u8, u16), name: release.Name? 
   }
 }
 
-fn real(name: Str, node: Size) -> Entry { Entry { name, node } }
-
-fn link(name: Str, node: Size) -> Entry { Entry { name, node, is_link: true } }
-
 fn lines_of(chosen: Plan) -> List<Text> {
   chosen.table.map(line => "{line.path} {line.target else "null"}")
 }
 
 // hi stores d, and shared links to it. If `has_other` is set, so does a link at the top.
 fn with_file_in_language(has_other: Bool) -> Case {
-  var names: List<Entry> = [real("hi", 1), real("shared", 2)]
+  var names: List<Entry> = [stored("hi", 1), stored("shared", 2)]
   if has_other { names.push(link("z", 6)) }
-  hi: List<Entry> = [link("a", 3), link("b", 4), link("c", 5), real("d", 6), real("e", 7)]
-  shared: List<Entry> = [real("a", 3), real("b", 4), real("c", 5), link("d", 6)]
+  hi: List<Entry> = [link("a", 3), link("b", 4), link("c", 5), stored("d", 6), stored("e", 7)]
+  shared: List<Entry> = [stored("a", 3), stored("b", 4), stored("c", 5), link("d", 6)]
   folders: List<Node> = [:folder(names), :folder(hi), :folder(shared)]
   Case { tree: Tree { nodes: folders + List.filled(5, Node.file(1000)) } }
 }
@@ -231,10 +227,10 @@ test "a name that falls back is written only if an alias needs it there" {
 test "a limit is met that only the targets without the option meet" {
   // Merging would point the three links to the long name.
   long = "s".repeat(100)
-  names: List<Entry> = [real("a", 1), link("b", 1), link("c", 1), link("d", 1), real(long, 2)]
+  names: List<Entry> = [stored("a", 1), link("b", 1), link("c", 1), link("d", 1), stored(long, 2)]
   case = Case {
     tree: Tree {
-      nodes: [:folder(names), :folder([link("x", 3)]), :folder([real("x", 3)]), :file(500)],
+      nodes: [:folder(names), :folder([link("x", 3)]), :folder([stored("x", 3)]), :file(500)],
     },
   }
 

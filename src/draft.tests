@@ -1,6 +1,6 @@
 import ./audit
 import ./expansion
-import ./fixtures { Mimicry }
+import ./fixtures { TreeOfLookalikes }
 import ./layout { lay_out }
 import ./matching
 import ./outcome { check_outcome, pick_startup }
@@ -24,7 +24,7 @@ fn Draft.make(edit self, move: Move) {
 }
 
 test "any moves give a right plan, which costs what the draft says, and each can be undone" (
-  recipe: Mimicry,
+  recipe: TreeOfLookalikes,
   picks: List<u8>,
   is_merged: Bool,
   moves: List<Move>,

@@ -1,4 +1,4 @@
-import ./fixtures { Shape, doubling_chain }
+import ./fixtures { TreeWithAnyLinks, doubling_chain }
 
 // Visits every path. One that's longer than the number of nodes has gone around a loop.
 fn copy_by_hand(tree: Tree, node: Size, depth: Int, edit counts: [u64; 3]) -> Bool {
@@ -26,8 +26,8 @@ fn reaches(tree: Tree, from: Size, to: Size) -> Bool {
   seen.has(to)
 }
 
-test "sizes match a visit to every path" (shape: Shape) {
-  tree = shape.tree()
+test "sizes match a visit to every path" (recipe: TreeWithAnyLinks) {
+  tree = recipe.tree()
   for node, size in full_sizes(tree) {
     var counts: [u64; 3] = [0, 0, 0]
     if copy_by_hand(tree, node, 0, edit counts) {
@@ -39,15 +39,15 @@ test "sizes match a visit to every path" (shape: Shape) {
 }
 
 // Otherwise the sizes would still be right, but a deep tree would take a pass for each level.
-test "one pass finds every size" (shape: Shape) {
-  tree = shape.tree()
+test "one pass finds every size" (recipe: TreeWithAnyLinks) {
+  tree = recipe.tree()
   var sizes: List<Totals?> = tree.nodes.map(_ => none)
   _ = add_sizes(tree, innermost_first(tree), edit sizes)
   expect sizes == full_sizes(tree)
 }
 
-test "the loops are the links that lead back to themselves" (shape: Shape) {
-  tree = shape.tree()
+test "the loops are the links that lead back to themselves" (recipe: TreeWithAnyLinks) {
+  tree = recipe.tree()
   var expected = List<Loop>()
   for folder, node in tree.nodes {
     for entry in node.entries().filter(entry => entry.is_link) {

@@ -1,7 +1,7 @@
 import system { FakeDisk }
 import unix
 import ./expansion
-import ./fixtures { Mimicry, make_source }
+import ./fixtures { TreeOfLookalikes, make_source }
 import ./layout { lay_out }
 import ./matching
 import ./source
@@ -58,7 +58,7 @@ test "a matching folder's target counts, and so does one that startup moved" {
   expect fallbacks_in(lines, [["en", "logo"]]) == ["hi -> shared", "shared -> en"]
 }
 
-test "a fallback's lines are as many and as long as it says" (recipe: Mimicry) {
+test "a fallback's lines are as many and as long as it says" (recipe: TreeOfLookalikes) {
   tree = recipe.tree()
   sizes = expansion.full_sizes(tree)
   layout = lay_out(tree, sizes, [])

@@ -69,16 +69,21 @@ pub fn can_read(path: Str, shift: Int) -> Bool { has_right(path, shift, 0o4) }
 pub const folder_modes = [0o755, 0o755, 0o750, 0o705, 0o700, 0o744, 0o711]
 pub const file_modes = [0o644, 0o644, 0o640, 0o600]
 
-// A recipe for a small tree. Each step adds a name to a folder, and numbers that pick a folder or a
-// node wrap around. A file or a folder that's outside is first reached by a link.
-pub data Shape { steps: List<Step> }
+pub fn stored(name: Str, node: Size) -> Entry { Entry { name, node } }
 
-pub type Step =
+pub fn link(name: Str, node: Size) -> Entry { Entry { name, node, is_link: true } }
+
+// A recipe for a small tree whose links lead anywhere, and whose names all differ. Each step adds a
+// name to a folder, and numbers that pick a folder or a node wrap around. A file or a folder that's
+// outside is first reached by a link.
+pub data TreeWithAnyLinks { steps: List<AnyLinksStep> }
+
+pub type AnyLinksStep =
   | file(parent: u8, bytes: u8, is_outside: Bool)
   | folder(parent: u8, is_outside: Bool)
   | link(parent: u8, to: u8)
 
-pub fn Shape.tree(self) -> Tree {
+pub fn TreeWithAnyLinks.tree(self) -> Tree {
   var children: List<List<Entry>> = [[]], file_sizes = Map<Int, u64>(), folders = [0].map(n => n)
   for index, step in @steps.first_items(14) {
     (:file(parent, _, _) | :folder(parent, _) | :link(parent, _)) = step
@@ -106,18 +111,16 @@ pub fn Shape.tree(self) -> Tree {
 // Each of `levels` folders has the next as "a", and a link to it as "b". One file ends the chain.
 pub fn doubling_chain(levels: Size, bytes: u64) -> Tree {
   var nodes = List<Node>()
-  for node in 1..=levels {
-    nodes.push(:folder([Entry { name: "a", node }, Entry { name: "b", node, is_link: true }]))
-  }
+  for node in 1..=levels { nodes.push(:folder([stored("a", node), link("b", node)])) }
 
   nodes.push(:file(bytes))
   Tree { nodes }
 }
 
 // A recipe for a tree whose folders are much alike. It has few names, so that they often meet.
-pub data Mimicry { steps: List<Edit> }
+pub data TreeOfLookalikes { steps: List<LookalikeStep> }
 
-pub type Edit =
+pub type LookalikeStep =
   | file(parent: u8, name: u8, size: u8)
   | folder(parent: u8, name: u8)
   | link(parent: u8, name: u8, to: u8)
@@ -131,8 +134,8 @@ const few_sizes: List<u64> = [0, 10, 30, 100, 100, 300, 1000]
 
 type Sketch { children: List<Map<Text, Entry>>, file_sizes: Map<Int, u64>, folders: List<Size> }
 
-pub fn Mimicry.drawn(edit rng: Rng) -> Mimicry {
-  var steps = List<Edit>()
+pub fn TreeOfLookalikes.drawn(edit rng: Rng) -> TreeOfLookalikes {
+  var steps = List<LookalikeStep>()
   for _ in 0..rng.between(5, 20) {
     [parent, name, other, kind] = rng.bytes(4) else panic("there are four")
     steps.push(match kind % 10 {
@@ -144,11 +147,11 @@ pub fn Mimicry.drawn(edit rng: Rng) -> Mimicry {
     })
   }
 
-  Mimicry { steps }
+  TreeOfLookalikes { steps }
 }
 
 // It starts with five files in the folder c, so that there's something to mimic.
-pub fn Mimicry.tree(self) -> Tree {
+pub fn TreeOfLookalikes.tree(self) -> Tree {
   var sketch = Sketch { children: [Map()], file_sizes: Map(), folders: [0] }
   sketch.apply(:folder(0, 3))
   for name in 0..5 { sketch.apply(:file(1, u8(name), u8(name + 2))) }
@@ -162,7 +165,7 @@ pub fn Mimicry.tree(self) -> Tree {
   }
 }
 
-fn Sketch.apply(edit self, step: Edit) {
+fn Sketch.apply(edit self, step: LookalikeStep) {
   (:file(parent, pick, _)
     | :folder(parent, pick)
     | :link(parent, pick, _)
@@ -226,7 +229,7 @@ pub fn renamed(tree: Tree, from: Str, to: Str) -> Tree {
   }
 }
 
-// The ticket's words for matching, as plainly as they can be written.
+// README.md's words for matching folders, as plainly as they can be written.
 pub fn do_match(tree: Tree, sizes: [Totals?], a: Size, b: Size) -> Bool {
   if a == b { return true }
   (:folder(ones), :folder(others)) = (tree.nodes[a], tree.nodes[b]) else return false

@@ -1,6 +1,6 @@
-import ./fixtures { Mimicry, do_match }
+import ./fixtures { TreeOfLookalikes, do_match, link, stored }
 
-test "two nodes are of one kind just if they match" (recipe: Mimicry) {
+test "two nodes are of one kind just if they match" (recipe: TreeOfLookalikes) {
   tree = recipe.tree()
   sizes = expansion.full_sizes(tree)
   kinds = kinds_of(tree, sizes)
@@ -10,12 +10,10 @@ test "two nodes are of one kind just if they match" (recipe: Mimicry) {
   }
 }
 
-fn link(name: Str, node: Size) -> Entry { Entry { name, node, is_link: true } }
-
 test "folders that never end match only themselves" {
   tree = Tree {
     nodes: [
-      :folder([Entry { name: "hi", node: 1 }, Entry { name: "ta", node: 2 }]),
+      :folder([stored("hi", 1), stored("ta", 2)]),
       :folder([link("home", 0)]),
       :folder([link("home", 0)]),
     ],
@@ -27,9 +25,9 @@ test "folders that never end match only themselves" {
 test "merged folders are stored where the most of their files are, and have them all" {
   tree = Tree {
     nodes: [
-      :folder([Entry { name: "bn", node: 1 }, Entry { name: "shared", node: 2 }]),
-      :folder([Entry { name: "a", node: 3 }, link("b", 4), link("c", 5)]),
-      :folder([link("a", 3), Entry { name: "b", node: 4 }, Entry { name: "c", node: 5 }]),
+      :folder([stored("bn", 1), stored("shared", 2)]),
+      :folder([stored("a", 3), link("b", 4), link("c", 5)]),
+      :folder([link("a", 3), stored("b", 4), stored("c", 5)]),
       :file(1),
       :file(1),
       :file(1),
@@ -38,6 +36,6 @@ test "merged folders are stored where the most of their files are, and have them
 
   kinds = kinds_of(tree, expansion.full_sizes(tree))
   nodes = merged(tree, kinds).nodes
-  expect nodes[0] == :folder([link("bn", kinds[2]), Entry { name: "shared", node: kinds[2] }])
+  expect nodes[0] == :folder([link("bn", kinds[2]), stored("shared", kinds[2])])
   expect nodes[kinds[2]].entries().map(entry => entry.is_link) == [false, false, false]
 }

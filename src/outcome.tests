@@ -85,7 +85,7 @@ pub fn needed_at_startup(tree: Tree, startup: [List<Text>]) -> Map<Text, Size> {
   needed
 }
 
-// One step of the ticket's lookup, written from its words.
+// One step of the app's lookup, written from README.md's words.
 pub fn next_path(table: Map<Text, Text?>, real: Str, name: Str) -> Text? {
   var step = join(real, name)
   if not table.has(step) and table.has("{real}/") { step = join(try table["{real}/"], name) }

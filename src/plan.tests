@@ -1,4 +1,4 @@
-import ./fixtures { Shape, doubling_chain }
+import ./fixtures { TreeWithAnyLinks, doubling_chain, link, stored }
 import ./outcome { bytes_of, carry_out, check_plan, needed_at_startup, pick_startup, short_paths }
 import ./tree { Entry, Node }
 
@@ -7,8 +7,8 @@ fn plan_for(tree: Tree, limit: u64? = none, startup: [List<Text>] = []) -> Plan 
   make_plan(tree, expansion.full_sizes(tree), request)
 }
 
-test "every path keeps its file, and the predicted size is exact" (shape: Shape) {
-  tree = shape.tree()
+test "every path keeps its file, and the predicted size is exact" (recipe: TreeWithAnyLinks) {
+  tree = recipe.tree()
   plan = plan_for(tree)
   check_plan(tree, plan)
   expect plan.table.is_empty() == expansion.loops(tree).is_empty()
@@ -16,10 +16,10 @@ test "every path keeps its file, and the predicted size is exact" (shape: Shape)
 
 // Lowers the limit to one byte under each plan, until it's refused.
 test "the rules hold at every limit, and each tighter one takes one more alias" (
-  shape: Shape,
+  recipe: TreeWithAnyLinks,
   picks: List<u8>,
 ) {
-  tree = shape.tree()
+  tree = recipe.tree()
   startup = pick_startup(tree, picks)
   needed = needed_at_startup(tree, startup)
   var plan = plan_for(tree, none, startup)
@@ -39,11 +39,11 @@ test "the rules hold at every limit, and each tighter one takes one more alias" 
   }
 
   // In the smallest plan, only startup makes a file be stored twice, if it's larger than any alias.
-  stored = carry_out(tree, plan).values()
-  longest_line = 2 * stored.size * "n00/".size + 8
+  written = carry_out(tree, plan).values()
+  longest_line = 2 * written.size * "n00/".size + 8
   for node, contents in tree.nodes {
     if contents is :file(bytes) and bytes > longest_line {
-      expect stored.count(n => n == node) == max(1, needed.values().count(n => n == node))
+      expect written.count(n => n == node) == max(1, needed.values().count(n => n == node))
     }
   }
 }
@@ -127,8 +127,8 @@ test "no other targets give a shared folder a shorter table, whatever startup ne
 test "a startup folder's files aren't stored again in the folder's home" {
   tree = Tree {
     nodes: [
-      :folder([Entry { name: "hi", node: 1 }, Entry { name: "ta", node: 1, is_link: true }]),
-      :folder([Entry { name: "logo", node: 2 }, Entry { name: "sale", node: 3 }]),
+      :folder([stored("hi", 1), link("ta", 1)]),
+      :folder([stored("logo", 2), stored("sale", 3)]),
       :file(10),
       :file(1000),
     ],
@@ -140,8 +140,8 @@ test "a startup folder's files aren't stored again in the folder's home" {
 }
 
 test "a startup path may go around a loop" {
-  up = Entry { name: "up", node: 0, is_link: true }
-  tree = Tree { nodes: [:folder([Entry { name: "logo", node: 1 }, up]), :file(100)] }
+  up = link("up", 0)
+  tree = Tree { nodes: [:folder([stored("logo", 1), up]), :file(100)] }
   plan = plan_for(tree, 150, [["up", "up", "logo"]])
   check_plan(tree, plan)
   expect plan.items.map(item => item.path) == ["", "up", "up/up", "up/up/logo"]
@@ -161,6 +161,6 @@ test "a huge copy is planned without being made" {
 }
 
 test "a file of the source is never replaced by the table" {
-  tree = Tree { nodes: [:folder([Entry { name: "aliases.json", node: 1 }]), :file(1)] }
+  tree = Tree { nodes: [:folder([stored("aliases.json", 1)]), :file(1)] }
   expect plan_for(tree) fails Refusal.table_name_taken
 }

@@ -1,6 +1,6 @@
 import big { Nat }
 import random { Rng }
-import ./fixtures { Mimicry }
+import ./fixtures { TreeOfLookalikes, link }
 import ./outcome { bytes_of, pick_startup }
 import ./tree { Entry }
 
@@ -22,12 +22,12 @@ fn Case.answer(self, limit: u64?, has_fallbacks: Bool) -> Answer {
 // Draws a crowded tree. Its top may have the release's name, as a link or not, and a link `version`
 // that leads to the same thing.
 fn Case.drawn(edit rng: Rng) -> Case {
-  var nodes = copy Mimicry.drawn(edit rng).tree().nodes
+  var nodes = copy TreeOfLookalikes.drawn(edit rng).tree().nodes
   var names = copy nodes[0].entries()
   named = if rng.below(2) == 0 {
     copy names[rng.below(names.size)]
   } else {
-    names.push(Entry { name: "4.2.0", node: Size(rng.below(nodes.size)), is_link: true })
+    names.push(link("4.2.0", Size(rng.below(nodes.size))))
     copy names[names.size - 1]
   }
 

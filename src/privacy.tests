@@ -2,7 +2,7 @@ import big { Nat }
 import random
 import ./compact
 import ./expansion
-import ./fixtures { Mimicry, doubling_chain }
+import ./fixtures { TreeOfLookalikes, doubling_chain, link, stored }
 import ./outcome { carry_out, is_within, needed_at_startup, pick_startup, short_paths }
 import ./plan { Request }
 import ./report
@@ -15,7 +15,7 @@ fn losses(plan: Plan, tree: Tree, startup: [List<Text>], audience: Audience) -> 
 
 test "a plan is refused just if a lookup of an open file ends in a private folder" (seed: u64) {
   var rng = random.new(seed)
-  tree = Mimicry.drawn(edit rng).tree()
+  tree = TreeOfLookalikes.drawn(edit rng).tree()
   sizes = expansion.full_sizes(tree)
   startup = pick_startup(tree, rng.bytes(Size(rng.below(4))))
   limit = Nat.from_u64(u64(rng.below(6000)))
@@ -58,12 +58,8 @@ test "a plan is refused just if a lookup of an open file ends in a private folde
 
 test "a startup path isn't taken by its folder's alias, but the same file by another path is" {
   // The private folder a matches b, and c links to b.
-  names: List<Entry> = [
-    Entry { name: "a", node: 1 },
-    Entry { name: "b", node: 2 },
-    Entry { name: "c", node: 2, is_link: true },
-  ]
-  inner: List<Entry> = [Entry { name: "x", node: 3 }]
+  names: List<Entry> = [stored("a", 1), stored("b", 2), link("c", 2)]
+  inner: List<Entry> = [stored("x", 3)]
   tree = Tree { nodes: [:folder(names), :folder(inner), :folder(inner), :file(1000)] }
   audience = Audience { is_open: [true, false, true, true] }
   (needed, other) = each(("b", "c"), ("c", "b"))

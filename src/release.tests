@@ -1,4 +1,4 @@
-import ./fixtures { Mimicry, do_match, renamed }
+import ./fixtures { TreeOfLookalikes, do_match, renamed }
 import ./outcome { carry_out, next_path, pick_startup, size_on_disk }
 
 // Whether the path `version`, or one below it, leads to something else than it does in the source.
@@ -19,7 +19,7 @@ fn misleads(tree: Tree, table: Map<Text, Text?>, output: Map<Text, Size>, name: 
 
 // The trees have few names, so `version` and the release's are often at the top.
 test "a release adds its entry to the plan without it, unless that would mislead a lookup" (
-  recipe: Mimicry,
+  recipe: TreeOfLookalikes,
   picks: List<u8>,
   limit: u16?,
 ) {

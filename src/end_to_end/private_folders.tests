@@ -4,7 +4,9 @@ import io
 import random
 import server/scenarios { main_host, run_command, write_file }
 import ../aliases
-import ../fixtures { Mimicry, can_read, file_modes, folder_modes, has_right, make_source_of }
+import ../fixtures {
+  TreeOfLookalikes, can_read, file_modes, folder_modes, has_right, make_source_of,
+}
 import ../outcome { needed_at_startup, pick_startup, short_paths }
 import ../tree { Tree, child_path }
 import ./helpers { decisions, exists, set_mode, table_at, with_source }
@@ -92,7 +94,7 @@ test "an alias into a private folder is fine if it takes a file from nobody" wit
 
 test "the table takes no file from someone who could read its copy" (seed: u64) with scenarios {
   var rng = random.new(seed)
-  tree = Mimicry.drawn(edit rng).tree()
+  tree = TreeOfLookalikes.drawn(edit rng).tree()
   startup = pick_startup(tree, rng.bytes(Size(rng.below(3))))
   with_source([], () => {
     originals = main_host().run_function(() => make_source_of(tree))
