@@ -1,30 +1,19 @@
 import random
 import ./aliases { Alias }
+import ./cases { Case }
 import ./fixtures { TreeOfLookalikes, do_match, doubling_chain, link, renamed, stored }
 import ./outcome { bytes_of, check_outcome, join, needed_at_startup, next_path, pick_startup }
 import ./release
 import ./tree { Entry, Node, parse_path }
 
-data Case { tree: Tree, startup: List<List<Text>> = [], release: release.Name? = none }
-
-fn Case.plan(self, limit: u64?) -> Plan {
-  request = Request { limit: limit.map(bytes => Nat.from_u64(bytes)), startup: @startup }
-  sizes = expansion.full_sizes(@tree)
-  name = @release else return make_plan(@tree, sizes, request)
-  release.make_plan(@tree, sizes, request, name, true)
-}
-
-fn Case.plain_plan(self, limit: u64?) -> Plan? {
-  request = Request { limit: limit.map(bytes => Nat.from_u64(bytes)), startup: @startup }
-  sizes = expansion.full_sizes(@tree)
-  name = @release
-    else return plan.make_plan(@tree, sizes, request) catch Refusal.over_limit(_) { none }
-  release.make_plan(@tree, sizes, request, name, false) catch Refusal.over_limit(_) { none }
+// The plan without the option, or none if that's over the limit.
+fn Case.plain_within(self, limit: u64) -> Plan? {
+  @plan(limit) catch Refusal.over_limit(_) { none }
 }
 
 // What a refusal of this limit gives, or none if it's met.
 fn Case.refusal(self, limit: u64) -> u64? {
-  _ = @plan(limit) catch Refusal.over_limit(smallest) { return smallest.to_u64() }
+  _ = @search_alone(limit) catch Refusal.over_limit(smallest) { return smallest.to_u64() }
   none
 }
 
@@ -98,7 +87,7 @@ fn Case.with_fallback(self, table: Table, folder: Str, other: Str) -> Table {
 }
 
 fn Case.with_release(self, take table: Table) -> Table {
-  if @release is some(name) { table["version"] = name }
+  if @version is some(name) { table["version"] = name }
   table
 }
 
@@ -108,7 +97,7 @@ fn Case.check_choice(self, chosen: Plan, limit: u64) {
 
   bases = table.filter_map((key, target) => if key.ends_with("/") { target } else { none })
   for key, target in table {
-    if @release is not none and key == "version" { continue }
+    if @version is not none and key == "version" { continue }
     folder = folder_of(key)
     if key.ends_with("/") {
       // It has just the lines that it needs, isn't part of a chain, and can't be done without.
@@ -127,9 +116,9 @@ fn Case.check_choice(self, chosen: Plan, limit: u64) {
 
   // No permitted fallback would take fewer lines within the limit.
   sizes = expansion.full_sizes(@tree)
-  room = limit - (@release.map(name => u64("\n\"version\": \"{name}\",".size)) else 0)
+  room = limit - (@version.map(name => u64("\n\"version\": \"{name}\",".size)) else 0)
   kinds = matching.kinds_of(@tree, sizes)
-  best = best_draft(@tree, sizes, kinds, @startup, Nat.from_u64(room), @release is not none)
+  best = best_draft(@tree, sizes, kinds, @startup, Nat.from_u64(room), @version is not none)
   for id, permitted in best.permitted {
     offer = permitted else continue
     (folder, other) = (best.layout.places[id].path, best.layout.places[offer.target].path)
@@ -178,25 +167,25 @@ test "the rules hold with a release, where folders below the top have a version"
 }
 
 fn check_limits(tree: Tree, picks: [u8], extras: (u8, u16), name: release.Name? = none) {
-  case = Case { tree, startup: pick_startup(tree, picks), release: name }
-  largest = case.plan(none)
-  expect case.plain_plan(none) == largest
+  case = Case { tree, startup: pick_startup(tree, picks), version: name }
+  largest = case.plan(has_fallbacks: true)
+  expect case.plan() == largest
 
   smallest = case.refusal(0) else panic("even the empty table has 3 bytes")
-  expect case.refusal(smallest - 1) == smallest and case.plain_plan(smallest - 1) is none
-  expect bytes_of(case.plan(smallest)) == smallest
+  expect case.refusal(smallest - 1) == smallest and case.plain_within(smallest - 1) is none
+  expect bytes_of(case.search_alone(smallest)) == smallest
 
   between = smallest + u64(extras.1) * 97 % (bytes_of(largest) - smallest + 1)
   for limit in [smallest, smallest + u64(extras.0), between, bytes_of(largest)] {
-    chosen = case.plan(limit)
+    chosen = case.search_alone(limit)
     expect bytes_of(chosen) <= limit
     check_outcome(tree, chosen, case.startup, name)
     case.check_choice(chosen, limit)
 
     // The plan without the option is hardest to equal where it has no room to spare.
-    plain = case.plain_plan(limit) else continue
+    plain = case.plain_within(limit) else continue
     expect chosen.table.size <= plain.table.size
-    expect case.plan(bytes_of(plain)).table.size <= plain.table.size
+    expect case.search_alone(bytes_of(plain)).table.size <= plain.table.size
   }
 }
 
@@ -215,11 +204,11 @@ fn with_file_in_language(has_other: Bool) -> Case {
 }
 
 test "a name that falls back is written only if an alias needs it there" {
-  alone = with_file_in_language(false).plan(5100)
+  alone = with_file_in_language(false).search_alone(5100)
   expect lines_of(alone) == ["hi/ shared", "hi/e hi/e"]
   expect not alone.items.any(item => item.path == "hi/d")
 
-  needed = with_file_in_language(true).plan(5100)
+  needed = with_file_in_language(true).search_alone(5100)
   expect lines_of(needed) == ["hi/ shared", "hi/e hi/e", "shared/d hi/d", "z hi/d"]
   expect needed.items.any(item => item.path == "hi/d")
 }
@@ -235,14 +224,14 @@ test "a limit is met that only the targets without the option meet" {
   }
 
   expect case.refusal(0) == 643
-  expect lines_of(case.plan(643)) == ["a/ {long}", "b a", "c a", "d a"]
+  expect lines_of(case.search_alone(643)) == ["a/ {long}", "b a", "c a", "d a"]
 }
 
 test "a huge blowup is brought under the limit, or refused with its exact size" {
   tree = doubling_chain(70, bytes: 1000)
-  expect Case { tree }.plan(20_000).table.size == 67
+  expect Case { tree }.search_alone(20_000).table.size == 67
   smallest = Nat.parse_decimal("1180591620717411303424003") else panic("it's a number")
-  _ = Case { tree, startup: [[]] }.plan(20_000) catch Refusal(reason) {
+  _ = Case { tree, startup: [[]] }.search_alone(20_000) catch Refusal(reason) {
     expect reason == :over_limit(smallest)
     return
   }

@@ -1,10 +1,11 @@
 import ./audit
+import ./cases { Case }
 import ./expansion
 import ./fixtures { TreeOfLookalikes }
 import ./layout { lay_out }
 import ./matching
 import ./outcome { check_outcome, pick_startup }
-import ./plan { Request, make_plan, with_size }
+import ./plan { with_size }
 
 type Move = alias(u8) | fallback(u8) | forget
 
@@ -34,7 +35,7 @@ test "any moves give a right plan, which costs what the draft says, and each can
   kinds = matching.kinds_of(tree, sizes)
   startup = pick_startup(tree, picks)
   form = if is_merged { matching.merged(tree, kinds) } else { tree }
-  start = make_plan(form, expansion.full_sizes(form), Request { startup })
+  start = Case { tree: form, startup }.plan()
   var draft = Draft.new(tree, sizes, kinds, lay_out(form, sizes, startup), start.table)
   for move in moves.first_items(10) {
     if move is not :forget {

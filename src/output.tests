@@ -1,16 +1,15 @@
 import sim
 import system { FakeDisk }
 import tasks
-import ./expansion
+import ./cases { Case }
 import ./fixtures { can_read, file_modes, folder_modes, make_source, mode_at }
-import ./plan { Request, make_plan }
 import ./source { scan }
 
 with Fs, Disk, FileInfo, FileControl = FakeDisk.new(), Process = unix.FakeProcess.new()
 
 fn write_after(change: fn()) {
   found = scan("app", ["."])
-  plan = make_plan(found.tree, expansion.full_sizes(found.tree), Request {})
+  plan = Case { tree: found.tree }.plan()
   change()
   write(found, plan, "out")
 }
@@ -35,7 +34,7 @@ test "a file that's swapped for a link after the scan isn't copied" {
 test "an output that differs from its prediction is never put in place" {
   make_source(["inner/logo = 12345", "link -> inner"])
   found = scan("app")
-  right = make_plan(found.tree, expansion.full_sizes(found.tree), Request {})
+  right = Case { tree: found.tree }.plan()
   expect right.size == Totals.new(13, 3, 3)
 
   (bytes, files, folders) =

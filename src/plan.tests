@@ -1,15 +1,11 @@
+import ./cases { Case }
 import ./fixtures { TreeWithAnyLinks, doubling_chain, link, stored }
 import ./outcome { bytes_of, carry_out, check_plan, needed_at_startup, pick_startup, short_paths }
 import ./tree { Entry, Node }
 
-fn plan_for(tree: Tree, limit: u64? = none, startup: [List<Text>] = []) -> Plan {
-  request = Request { limit: limit.map(bytes => Nat.from_u64(bytes)), startup }
-  make_plan(tree, expansion.full_sizes(tree), request)
-}
-
 test "every path keeps its file, and the predicted size is exact" (recipe: TreeWithAnyLinks) {
   tree = recipe.tree()
-  plan = plan_for(tree)
+  plan = Case { tree }.plan()
   check_plan(tree, plan)
   expect plan.table.is_empty() == expansion.loops(tree).is_empty()
 }
@@ -22,14 +18,14 @@ test "the rules hold at every limit, and each tighter one takes one more alias" 
   tree = recipe.tree()
   startup = pick_startup(tree, picks)
   needed = needed_at_startup(tree, startup)
-  var plan = plan_for(tree, none, startup)
+  var plan = Case { tree, startup }.plan()
   loop {
     check_plan(tree, plan)
     output = carry_out(tree, plan)
     for path, node in needed { expect output.get(path) == node }
 
-    expect plan_for(tree, bytes_of(plan), startup.reversed()) == plan
-    tighter = plan_for(tree, bytes_of(plan) - 1, startup) catch reason {
+    expect Case { tree, startup: startup.reversed() }.plan(bytes_of(plan)) == plan
+    tighter = Case { tree, startup }.plan(bytes_of(plan) - 1) catch Refusal(reason) {
       expect reason == :over_limit(plan.size.bytes)
       break
     }
@@ -119,7 +115,7 @@ test "no other targets give a shared folder a shorter table, whatever startup ne
     }
   }
 
-  plan = plan_for(tree, limit, startup)
+  plan = Case { tree, startup }.plan(limit)
   check_plan(tree, plan)
   expect plan.table.size == fewest_aliases(tree, needed, copies, "", 1)
 }
@@ -134,7 +130,7 @@ test "a startup folder's files aren't stored again in the folder's home" {
     ],
   }
 
-  plan = plan_for(tree, 1100, [["hi", "logo"], ["ta"]])
+  plan = Case { tree, startup: [["hi", "logo"], ["ta"]] }.plan(1100)
   check_plan(tree, plan)
   expect plan.table == [Alias { path: "hi", target: "ta" }]
 }
@@ -142,7 +138,7 @@ test "a startup folder's files aren't stored again in the folder's home" {
 test "a startup path may go around a loop" {
   up = link("up", 0)
   tree = Tree { nodes: [:folder([stored("logo", 1), up]), :file(100)] }
-  plan = plan_for(tree, 150, [["up", "up", "logo"]])
+  plan = Case { tree, startup: [["up", "up", "logo"]] }.plan(150)
   check_plan(tree, plan)
   expect plan.items.map(item => item.path) == ["", "up", "up/up", "up/up/logo"]
   expect plan.table
@@ -151,16 +147,17 @@ test "a startup path may go around a loop" {
 
 test "a huge blowup is brought under the limit by its costliest repeats" {
   tree = doubling_chain(70, bytes: 1000)
-  plan = plan_for(tree, 20_000)
+  plan = Case { tree }.plan(20_000)
   check_plan(tree, plan)
   expect plan.table.size == 67 and plan.size.files == Nat.from_u64(9)
 }
 
 test "a huge copy is planned without being made" {
-  expect plan_for(doubling_chain(70, bytes: 1)).size.files.decimal() == "1180591620717411303425"
+  plan = Case { tree: doubling_chain(70, bytes: 1) }.plan()
+  expect plan.size.files.decimal() == "1180591620717411303425"
 }
 
 test "a file of the source is never replaced by the table" {
   tree = Tree { nodes: [:folder([stored("aliases.json", 1)]), :file(1)] }
-  expect plan_for(tree) fails Refusal.table_name_taken
+  expect Case { tree }.plan() fails Refusal.table_name_taken
 }

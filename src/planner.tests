@@ -1,19 +1,18 @@
-import big { Nat }
 import random { Rng }
+import ./cases { Case }
 import ./fixtures { TreeOfLookalikes, link }
 import ./outcome { bytes_of, pick_startup }
 import ./tree { Entry }
 
-data Case { tree: Tree, startup: List<List<Text>>, version: release.Name? }
+// For `Case.search_alone`, since `attempt` is private.
+pub fn search_alone(tree: Tree, sizes: [Totals?], needs: Needs) -> Plan {
+  attempt(tree, sizes, needs, true)
+}
 
-type Answer = met(Plan) | over_limit(smallest: u64) | refused
+type Verdict = met(Plan) | over_limit(smallest: u64) | refused
 
-fn Case.answer(self, limit: u64?, has_fallbacks: Bool) -> Answer {
-  request = Request { limit: limit.map(Nat.from_u64), startup: @startup }
-  sizes = expansion.full_sizes(@tree)
-  Answer.met(
-    make_plan(@tree, sizes, Needs { request, version: @version }, has_fallbacks)
-  ) catch failure {
+fn Case.verdict(self, limit: u64?, has_fallbacks: Bool) -> Verdict {
+  Verdict.met(@plan(limit, has_fallbacks)) catch failure {
     Refusal(:over_limit(smallest)) = failure else return :refused
     :over_limit(smallest.to_u64() else panic("the tests' plans are small"))
   }
@@ -44,14 +43,14 @@ fn Case.drawn(edit rng: Rng) -> Case {
 test "fallbacks make no answer worse, whatever the other options" (seed: u64) {
   var rng = random.new(seed)
   case = Case.drawn(edit rng)
-  expect case.answer(none, true) == case.answer(none, false)
+  expect case.verdict(none, true) == case.verdict(none, false)
 
   // Each limit is just what the last plan took, or one byte less.
   var limit: u64 = 1 << 40
   for _ in 0..8 {
-    match case.answer(limit, false) {
+    match case.verdict(limit, false) {
       :met(plain) => {
-        :met(chosen) = case.answer(limit, true) else panic("{limit} is only met without fallbacks")
+        :met(chosen) = case.verdict(limit, true) else panic("{limit} is only met without fallbacks")
         expect chosen.table.size <= plain.table.size and bytes_of(chosen) <= limit
         limit = bytes_of(plain) - u64(limit == bytes_of(plain))
       }
@@ -60,9 +59,9 @@ test "fallbacks make no answer worse, whatever the other options" (seed: u64) {
     }
   }
 
-  if case.answer(0, true) is :over_limit(smallest) {
-    expect case.answer(smallest, true) is :met(_)
-    expect case.answer(smallest - 1, true) is not :met(_)
-    expect case.answer(0, false) is not :over_limit(plain) or smallest <= plain
+  if case.verdict(0, true) is :over_limit(smallest) {
+    expect case.verdict(smallest, true) is :met(_)
+    expect case.verdict(smallest - 1, true) is not :met(_)
+    expect case.verdict(0, false) is not :over_limit(plain) or smallest <= plain
   }
 }

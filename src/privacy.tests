@@ -1,10 +1,7 @@
-import big { Nat }
 import random
-import ./compact
-import ./expansion
+import ./cases { Case }
 import ./fixtures { TreeOfLookalikes, doubling_chain, link, stored }
 import ./outcome { carry_out, is_within, needed_at_startup, pick_startup, short_paths }
-import ./plan { Request }
 import ./report
 import ./tree { Entry, parse_path }
 
@@ -16,13 +13,12 @@ fn losses(plan: Plan, tree: Tree, startup: [List<Text>], audience: Audience) -> 
 test "a plan is refused just if a lookup of an open file ends in a private folder" (seed: u64) {
   var rng = random.new(seed)
   tree = TreeOfLookalikes.drawn(edit rng).tree()
-  sizes = expansion.full_sizes(tree)
   startup = pick_startup(tree, rng.bytes(Size(rng.below(4))))
-  limit = Nat.from_u64(u64(rng.below(6000)))
+  (case, limit) = (Case { tree, startup }, u64(rng.below(6000)))
   chosen = if each(false, true) {
-    compact.closest_plan(tree, sizes, startup, limit, has_release: false)
+    case.unfinished_searched(limit)
   } else {
-    plan.closest_plan(tree, sizes, Request { limit, startup })
+    case.unfinished_plain(limit)
   }
 
   is_open = List.filled_by(tree.nodes.size, node => node == top or rng.below(4) > 0)
@@ -64,14 +60,14 @@ test "a startup path isn't taken by its folder's alias, but the same file by ano
   audience = Audience { is_open: [true, false, true, true] }
   (needed, other) = each(("b", "c"), ("c", "b"))
   startup: List<List<Text>> = [["a", "x"], [needed, "x"]]
-  whole = plan.make_plan(tree, expansion.full_sizes(tree), Request { startup })
+  whole = Case { tree, startup }.plan()
   aliased = Plan { ..whole, table: ["b", "c"].map(path => aliases.Alias { path, target: "a" }) }
   expect losses(aliased, tree, startup, audience).keys() == [other]
 }
 
 test "a huge copy is checked without being walked" {
   tree = doubling_chain(70, bytes: 0)
-  chosen = plan.make_plan(tree, expansion.full_sizes(tree), Request {})
+  chosen = Case { tree }.plan()
   is_open = List.filled_by(tree.nodes.size, node => node != 69)
   expect losses(chosen, tree, [], Audience { is_open }).is_empty()
 }

@@ -1,5 +1,7 @@
+import ./cases { Case }
 import ./fixtures { TreeOfLookalikes, do_match, renamed }
 import ./outcome { carry_out, next_path, pick_startup, size_on_disk }
+import ./privacy { ShutOut }
 
 // Whether the path `version`, or one below it, leads to something else than it does in the source.
 fn misleads(tree: Tree, table: Map<Text, Text?>, output: Map<Text, Size>, name: Str) -> Bool {
@@ -24,30 +26,30 @@ test "a release adds its entry to the plan without it, unless that would mislead
   limit: u16?,
 ) {
   tree = renamed(recipe.tree(), each("a", "c"), "version")
-  sizes = expansion.full_sizes(tree)
   startup = pick_startup(tree, picks)
   name = each("4.2.0", "version", "b", "c")
   room = limit.map(bytes => u64(bytes % 4000))
-  unnamed = plan.closest_plan(tree, sizes, Request { limit: room.map(Nat.from_u64), startup })
+  unnamed = Case { tree, startup }.unfinished_plain(room)
   others = unnamed.table.filter(line => line.path != "version")
   output = carry_out(tree, unnamed)
   table: List<Alias> = [Alias { path: "version", target: name }] + others
   size = size_on_disk(tree, Plan { ..unnamed, table }, output)
   is_misleading = misleads(tree, Map.of(table, line => (line.path, line.target)), output, name)
 
-  allowed = room.map(bytes => Nat.from_u64(bytes + u64("\n\"version\": \"{name}\",".size)))
-  chosen = make_plan(tree, sizes, Request { limit: allowed, startup }, name, false) catch failure {
+  allowed = room.map(bytes => bytes + u64("\n\"version\": \"{name}\",".size))
+  chosen = Case { tree, startup, version: name }.plan(allowed) catch failure {
     match failure {
       Clash(_) => expect is_misleading
       Refusal(reason) => {
         expect not is_misleading and reason == :over_limit(size.bytes)
-        expect allowed is some(bytes) and size.bytes.compare(bytes) > 0
+        expect allowed is some(bytes) and size.bytes.compare(Nat.from_u64(bytes)) > 0
       }
+      ShutOut(_) => panic("no folder is private")
     }
 
     return
   }
 
   expect not is_misleading and chosen == Plan { items: unnamed.items, table, size }
-  expect allowed is not some(bytes) or size.bytes.compare(bytes) <= 0
+  expect allowed is not some(bytes) or size.bytes.compare(Nat.from_u64(bytes)) <= 0
 }
