@@ -2,7 +2,9 @@ import random
 import ./aliases { Alias }
 import ./cases { Case }
 import ./fixtures { TreeOfLookalikes, do_match, doubling_chain, link, renamed, stored }
-import ./outcome { bytes_of, check_outcome, join, needed_at_startup, next_path, pick_startup }
+import ./outcome {
+  bytes_of, check_searched_plan, join, needed_at_startup, next_path, parent_of, pick_startup,
+}
 import ./release
 import ./tree { Entry, Node, parse_path }
 
@@ -49,10 +51,6 @@ fn Case.fits(self, table: Table, limit: u64) -> Bool {
   @bytes_with(table) is some(bytes) and bytes <= limit
 }
 
-fn folder_of(key: Str) -> Str {
-  if key.cut_last('/') is (folder, some(_)) { folder } else { "" }
-}
-
 fn is_alias(key: Str, target: Text?) -> Bool {
   not key.ends_with("/") and target is some(other) and other != key
 }
@@ -62,7 +60,7 @@ fn is_alias(key: Str, target: Text?) -> Bool {
 fn Case.with_fallback(self, table: Table, folder: Str, other: Str) -> Table {
   sizes = expansion.full_sizes(@tree)
   (mine, theirs) = (@tree.nodes[@node_at(folder)].entries(), @tree.nodes[@node_at(other)].entries())
-  var changed = table.filter((key, _) => folder_of(key) != folder)
+  var changed = table.filter((key, _) => parent_of(key) != folder)
   changed["{folder}/"] = other
   for entry in theirs {
     if not mine.any(own => own.name == entry.name) { changed[join(folder, entry.name)] = none }
@@ -98,12 +96,12 @@ fn Case.check_choice(self, chosen: Plan, limit: u64) {
   bases = table.filter_map((key, target) => if key.ends_with("/") { target } else { none })
   for key, target in table {
     if @version is not none and key == "version" { continue }
-    folder = folder_of(key)
+    folder = parent_of(key)
     if key.ends_with("/") {
       // It has just the lines that it needs, isn't part of a chain, and can't be done without.
       expect @with_fallback(table, folder, target else panic("it has no target")) == table
       expect not bases.has(folder)
-      copied = table.filter((other, to) => folder_of(other) != folder or is_alias(other, to))
+      copied = table.filter((other, to) => parent_of(other) != folder or is_alias(other, to))
       expect not @fits(copied, limit)
     } else if is_alias(key, target) {
       var copied = copy table
@@ -179,7 +177,7 @@ fn check_limits(tree: Tree, picks: [u8], extras: (u8, u16), name: release.Name? 
   for limit in [smallest, smallest + u64(extras.0), between, bytes_of(largest)] {
     chosen = case.search_alone(limit)
     expect bytes_of(chosen) <= limit
-    check_outcome(tree, chosen, case.startup, name)
+    check_searched_plan(tree, chosen, case.startup, name)
     case.check_choice(chosen, limit)
 
     // The plan without the option is hardest to equal where it has no room to spare.

@@ -4,7 +4,7 @@ import ./expansion
 import ./fixtures { TreeOfLookalikes }
 import ./layout { lay_out }
 import ./matching
-import ./outcome { check_outcome, pick_startup }
+import ./outcome { check_searched_plan, pick_startup }
 import ./plan { with_size }
 
 type Move = alias(u8) | fallback(u8) | forget
@@ -47,7 +47,7 @@ test "any moves give a right plan, which costs what the draft says, and each can
 
     draft.make(move)
     plan = with_size(tree, sizes, draft.items(tree), draft.table(tree))
-    check_outcome(tree, plan, startup)
+    check_searched_plan(tree, plan, startup)
     expect audit.passes(plan, tree, startup, draft.evidence(kinds))
     expect draft.cost.bytes() == plan.size.bytes and draft.cost.lines == plan.table.size
     expect draft.cost.fallbacks == plan.table.count(line => line.path.ends_with("/"))

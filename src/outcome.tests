@@ -26,7 +26,7 @@ pub fn carry_out(tree: Tree, plan: Plan) -> Map<Text, Size> {
   output
 }
 
-fn parent_of(path: Str) -> Text {
+pub fn parent_of(path: Str) -> Text {
   if path.cut_last('/') is (parent, some(_)) { parent } else { "" }
 }
 
@@ -40,16 +40,6 @@ pub fn short_paths(tree: Tree) -> List<(List<Text>, Size)> {
   }
 
   paths
-}
-
-pub fn check_plan(tree: Tree, plan: Plan) {
-  output = carry_out(tree, plan)
-  targets = aliases.decode(aliases.encode(plan.table))
-  for (names, node) in short_paths(tree) {
-    expect aliases.resolve(targets, names) is some(path) and output.get(path) == node
-  }
-
-  expect plan.size == size_on_disk(tree, plan, output)
 }
 
 pub fn size_on_disk(tree: Tree, plan: Plan, output: Map<Text, Size>) -> Totals {
@@ -98,7 +88,7 @@ pub fn join(folder: Str, name: Str) -> Text {
 
 // Tries every name in every folder that a lookup can get to, however long the path to it is, and in
 // those that it falls back on. Returns the real paths that it got to.
-pub fn look_up_everything(tree: Tree, table: [Alias], output: Map<Text, Size>) -> Set<Text> {
+fn look_up_everything(tree: Tree, table: [Alias], output: Map<Text, Size>) -> Set<Text> {
   sizes = expansion.full_sizes(tree)
   targets = aliases.decode(aliases.encode(table))
   names = Set.of(tree.nodes.flat_map(node => node.entries().map(entry => entry.name)))
@@ -120,13 +110,15 @@ pub fn look_up_everything(tree: Tree, table: [Alias], output: Map<Text, Size>) -
   Set.of(seen.map(((real, _)) => real))
 }
 
-// The three things that must hold of any plan, and that nothing is written without a need.
-pub fn check_outcome(tree: Tree, plan: Plan, startup: [List<Text>], release: Text? = none) {
+// What holds of any plan: its size is exact, its table is in order, no path is lost or gained, and
+// its startup paths are real. Returns the paths that a lookup or startup needs.
+fn check_any_plan(tree: Tree, plan: Plan, startup: [List<Text>], version: Text?) -> Set<Text> {
   output = carry_out(tree, plan)
   expect plan.size == size_on_disk(tree, plan, output)
-  expect release is none or plan.table[0] == Alias { path: "version", target: release }
-  expect plan.table[Int(release is not none)..].map(alias => alias.path).is_sorted()
+  expect version is none or plan.table[0] == Alias { path: "version", target: version }
+  expect plan.table[Int(version is not none)..].map(alias => alias.path).is_sorted()
   expect Set.of(plan.table.map(alias => alias.path)).size == plan.table.size
+  for path, node in output { expect tree.follow(parse_path(path)) == node }
 
   var needed = look_up_everything(tree, plan.table, output)
   for path, node in needed_at_startup(tree, startup) {
@@ -134,10 +126,25 @@ pub fn check_outcome(tree: Tree, plan: Plan, startup: [List<Text>], release: Tex
     needed.add(path)
   }
 
-  for path, node in output {
-    expect tree.follow(parse_path(path)) == node
-    expect needed.any(other => is_within(other, path))
+  needed
+}
+
+// In a plain plan, a folder's path also leads to that very folder, and not just to one that
+// matches.
+pub fn check_plain_plan(tree: Tree, plan: Plan, startup: [List<Text>] = []) {
+  _ = check_any_plan(tree, plan, startup, none)
+
+  output = carry_out(tree, plan)
+  targets = aliases.decode(aliases.encode(plan.table))
+  for (names, node) in short_paths(tree) {
+    expect aliases.resolve(targets, names) is some(path) and output.get(path) == node
   }
+}
+
+// The search's plan also writes nothing without a need. A plain one writes every home.
+pub fn check_searched_plan(tree: Tree, plan: Plan, startup: [List<Text>], version: Text? = none) {
+  needed = check_any_plan(tree, plan, startup, version)
+  for path, _ in carry_out(tree, plan) { expect needed.any(other => is_within(other, path)) }
 }
 
 pub fn is_within(path: Str, folder: Str) -> Bool {

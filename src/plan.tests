@@ -1,12 +1,14 @@
 import ./cases { Case }
 import ./fixtures { TreeWithAnyLinks, doubling_chain, link, stored }
-import ./outcome { bytes_of, carry_out, check_plan, needed_at_startup, pick_startup, short_paths }
+import ./outcome {
+  bytes_of, carry_out, check_plain_plan, needed_at_startup, pick_startup, short_paths,
+}
 import ./tree { Entry, Node }
 
 test "every path keeps its file, and the predicted size is exact" (recipe: TreeWithAnyLinks) {
   tree = recipe.tree()
   plan = Case { tree }.plan()
-  check_plan(tree, plan)
+  check_plain_plan(tree, plan)
   expect plan.table.is_empty() == expansion.loops(tree).is_empty()
 }
 
@@ -20,10 +22,7 @@ test "the rules hold at every limit, and each tighter one takes one more alias" 
   needed = needed_at_startup(tree, startup)
   var plan = Case { tree, startup }.plan()
   loop {
-    check_plan(tree, plan)
-    output = carry_out(tree, plan)
-    for path, node in needed { expect output.get(path) == node }
-
+    check_plain_plan(tree, plan, startup)
     expect Case { tree, startup: startup.reversed() }.plan(bytes_of(plan)) == plan
     tighter = Case { tree, startup }.plan(bytes_of(plan) - 1) catch Refusal(reason) {
       expect reason == :over_limit(plan.size.bytes)
@@ -116,7 +115,7 @@ test "no other targets give a shared folder a shorter table, whatever startup ne
   }
 
   plan = Case { tree, startup }.plan(limit)
-  check_plan(tree, plan)
+  check_plain_plan(tree, plan, startup)
   expect plan.table.size == fewest_aliases(tree, needed, copies, "", 1)
 }
 
@@ -130,16 +129,18 @@ test "a startup folder's files aren't stored again in the folder's home" {
     ],
   }
 
-  plan = Case { tree, startup: [["hi", "logo"], ["ta"]] }.plan(1100)
-  check_plan(tree, plan)
+  startup: List<List<Text>> = [["hi", "logo"], ["ta"]]
+  plan = Case { tree, startup }.plan(1100)
+  check_plain_plan(tree, plan, startup)
   expect plan.table == [Alias { path: "hi", target: "ta" }]
 }
 
 test "a startup path may go around a loop" {
   up = link("up", 0)
   tree = Tree { nodes: [:folder([stored("logo", 1), up]), :file(100)] }
-  plan = Case { tree, startup: [["up", "up", "logo"]] }.plan(150)
-  check_plan(tree, plan)
+  startup: List<List<Text>> = [["up", "up", "logo"]]
+  plan = Case { tree, startup }.plan(150)
+  check_plain_plan(tree, plan, startup)
   expect plan.items.map(item => item.path) == ["", "up", "up/up", "up/up/logo"]
   expect plan.table
     == [Alias { path: "logo", target: "up/up/logo" }, Alias { path: "up", target: "" }]
@@ -148,7 +149,7 @@ test "a startup path may go around a loop" {
 test "a huge blowup is brought under the limit by its costliest repeats" {
   tree = doubling_chain(70, bytes: 1000)
   plan = Case { tree }.plan(20_000)
-  check_plan(tree, plan)
+  check_plain_plan(tree, plan)
   expect plan.table.size == 67 and plan.size.files == Nat.from_u64(9)
 }
 
