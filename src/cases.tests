@@ -33,5 +33,6 @@ pub fn Case.unfinished_plain(self, limit: u64?) -> Plan {
 }
 
 pub fn Case.unfinished_searched(self, limit: u64) -> Plan {
-  compact.closest_plan(@tree, expansion.full_sizes(@tree), @startup, Nat.from_u64(limit), false)
+  goal = compact.Goal { startup: @startup, limit: Nat.from_u64(limit) }
+  compact.closest_plan(@tree, expansion.full_sizes(@tree), goal)
 }

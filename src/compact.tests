@@ -116,7 +116,8 @@ fn Case.check_choice(self, chosen: Plan, limit: u64) {
   sizes = expansion.full_sizes(@tree)
   room = limit - (@version.map(name => u64("\n\"version\": \"{name}\",".size)) else 0)
   kinds = matching.kinds_of(@tree, sizes)
-  best = best_draft(@tree, sizes, kinds, @startup, Nat.from_u64(room), @version is not none)
+  goal = Goal { startup: @startup, limit: Nat.from_u64(room), has_release: @version is not none }
+  best = best_draft(@tree, sizes, kinds, goal)
   for id, permitted in best.permitted {
     offer = permitted else continue
     (folder, other) = (best.layout.places[id].path, best.layout.places[offer.target].path)

@@ -58,10 +58,9 @@ pub type Draft {
 pub fn Draft.new(
   tree: Tree,
   sizes: [Totals?],
-  kinds: [Size],
   take layout: Layout,
+  take permitted: List<Fallback?>,
   table: [Alias],
-  has_release: Bool = false,
 ) -> Draft {
   proved require layout.places.all(place => layout.homes.get(place.node) is some(some(_)))
 
@@ -84,7 +83,7 @@ pub fn Draft.new(
   table_bytes = aliases.empty_table_bytes
   var draft = Draft {
     cost: Cost { file_bytes, table_bytes, lines: 0, fallbacks: 0, aliases: 0 },
-    permitted: fallback.permitted(tree, kinds, layout, has_release),
+    permitted,
     is_aliased: layout.places.map(place => aliased.has(place.path)),
     falls_back: facts.map(_ => false),
     dependents: facts.map(_ => 0),

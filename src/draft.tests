@@ -36,7 +36,8 @@ test "any moves give a right plan, which costs what the draft says, and each can
   startup = pick_startup(tree, picks)
   form = if is_merged { matching.merged(tree, kinds) } else { tree }
   start = Case { tree: form, startup }.plan()
-  var draft = Draft.new(tree, sizes, kinds, lay_out(form, sizes, startup), start.table)
+  layout = lay_out(form, sizes, startup)
+  var draft = Draft.new(tree, sizes, layout, fallback.permitted(tree, kinds, layout), start.table)
   for move in moves.first_items(10) {
     if move is not :forget {
       (before, checkpoint) = (copy draft, draft.checkpoint())

@@ -10,12 +10,7 @@ pub data Fallback { target: Size, is_same: List<Bool>, lines: Int, table_bytes: 
 
 // Returns each place's fallback. Only a home has one, since any other folder is copied or aliased
 // as a whole. The layout may be of the tree or of its merged form.
-pub fn permitted(
-  tree: Tree,
-  kinds: [Size],
-  layout: Layout,
-  has_release: Bool = false,
-) -> List<Fallback?> {
+pub fn permitted(tree: Tree, kinds: [Size], layout: Layout) -> List<Fallback?> {
   proved require layout.places.all(place => layout.homes.get(place.node) is some(some(_)))
 
   homes = layout.targets()
@@ -39,17 +34,22 @@ pub fn permitted(
       }
     }
 
-    // A release's entry takes the place of the top's null for its key, and is paid for already.
-    may_be_replaced = has_release and id == 0 and tree.entry_named(top, release_key) is none
-    if may_be_replaced and theirs.find(release_key) is not none {
-      absent -= 1
-      absent_bytes -= name_bytes(release_key)
-    }
-
     nameless = Alias { path: child_path(place.path, ""), target: none }
     table_bytes = line_to(place.path, other.path).bytes() + absent * nameless.bytes() + absent_bytes
     some(Fallback { target, is_same, lines: 1 + absent, table_bytes })
   })
+}
+
+// A release's entry takes the place of the top's null for its key, and is paid for already. So if
+// the top's fallback has that null, this takes it off the price.
+pub fn waive_release_null(edit offers: List<Fallback?>, tree: Tree, layout: Layout) {
+  edit offer = offers[0] else return
+  theirs = layout.places[offer.target].node
+  if tree.entry_named(top, release_key) is none
+      and tree.entry_named(theirs, release_key) is not none {
+    offer.lines -= 1
+    offer.table_bytes -= Alias { path: release_key, target: none }.bytes()
+  }
 }
 
 fn name_bytes(name: Str) -> Int { json.quote(name).size - 2 }

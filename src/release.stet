@@ -56,7 +56,11 @@ pub fn make_plan(
   entry_bytes = Nat.from_u64(u64(entry.bytes()))
   room = request.limit.map(limit => limit.checked_sub(entry_bytes) else Nat.zero())
   unnamed = if has_fallbacks and room is some(bytes) {
-    compact.closest_plan(tree, sizes, request.startup, bytes, has_release: true)
+    compact.closest_plan(tree, sizes, compact.Goal {
+      startup: request.startup,
+      limit: bytes,
+      has_release: true,
+    })
   } else {
     plan.closest_plan(tree, sizes, Request { ..request, limit: room })
   }
