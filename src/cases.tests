@@ -29,10 +29,10 @@ pub fn Case.search_alone(self, limit: u64) -> Plan {
 // These two give a plan before the planner finishes it. It has no release's entry, and may be over
 // the limit.
 pub fn Case.unfinished_plain(self, limit: u64?) -> Plan {
-  plan.closest_plan(@tree, expansion.full_sizes(@tree), @needs(limit).request)
+  plan.plain_plan(@tree, expansion.full_sizes(@tree), @needs(limit).request)
 }
 
 pub fn Case.unfinished_searched(self, limit: u64) -> Plan {
   goal = compact.Goal { startup: @startup, limit: Nat.from_u64(limit) }
-  compact.closest_plan(@tree, expansion.full_sizes(@tree), goal)
+  compact.searched_plan(@tree, expansion.full_sizes(@tree), goal)
 }

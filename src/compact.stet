@@ -1,5 +1,5 @@
-// Makes the plan for `--fallbacks`, which may also alias matching folders and let folders fall
-// back.
+// Searches for the plan for `--fallbacks`, which may also alias matching folders and let folders
+// fall back.
 import big { Nat }
 import ./audit
 import ./draft { Cost, Draft }
@@ -7,7 +7,7 @@ import ./expansion
 import ./fallback
 import ./layout { lay_out }
 import ./matching
-import ./plan { Plan, Refusal, Request }
+import ./plan { Plan, Request }
 import ./search
 import ./totals { Totals }
 import ./tree { Tree }
@@ -15,37 +15,11 @@ import ./tree { Tree }
 // What the search is for. With `has_release`, the limit is what the release's entry leaves.
 pub data Goal { startup: [List<Text>], limit: Nat, has_release: Bool = false }
 
-pub fn make_plan(tree: Tree, sizes: [Totals?], request: Request) -> Plan {
-  proved require expansion.are_full_sizes(sizes, tree)
-  claim if succeeds { result.gives_same_files(tree) and result.gains_no_path(tree) }
-  claim if succeeds {
-    result.adds_up(tree, sizes) and result.writes_each_path_once(tree)
-  }
-
-  claim if succeeds {
-    every names in request.startup { result.has_real(tree, names) }
-  }
-
-  claim if succeeds { request.allows(result.size.bytes.value()) }
-
-  limit = request.limit else return plan.make_plan(tree, sizes, request)
-  chosen = closest_plan(tree, sizes, Goal { startup: request.startup, limit })
-  if chosen.size.bytes.compare(limit) > 0 { fail Refusal.over_limit(chosen.size.bytes) }
-  chosen
-}
-
 // The best plan that the search finds, which is over the limit if they all are. A null that a
 // release's entry will replace is in its table, but wasn't counted against the limit.
-pub fn closest_plan(tree: Tree, sizes: [Totals?], goal: Goal) -> Plan {
+pub fn searched_plan(tree: Tree, sizes: [Totals?], goal: Goal) -> Plan {
   proved require expansion.are_full_sizes(sizes, tree)
-  claim if succeeds { result.gives_same_files(tree) and result.gains_no_path(tree) }
-  claim if succeeds {
-    result.adds_up(tree, sizes) and result.writes_each_path_once(tree)
-  }
-
-  claim if succeeds {
-    every names in goal.startup { result.has_real(tree, names) }
-  }
+  claim if succeeds { result.is_faithful(tree, sizes, goal.startup) }
 
   kinds = matching.kinds_of(tree, sizes)
   best = best_draft(tree, sizes, kinds, goal)
@@ -60,14 +34,14 @@ pub fn closest_plan(tree: Tree, sizes: [Totals?], goal: Goal) -> Plan {
 fn best_draft(tree: Tree, sizes: [Totals?], kinds: [Size], goal: Goal) -> Draft {
   Goal { startup, limit, .. } = goal
   merged = matching.merged(tree, kinds)
-  smallest = plain_plan(merged, startup, Nat.zero())
+  smallest = aliases_only(merged, startup, Nat.zero())
   var best = search.improved(draft_of(tree, sizes, kinds, merged, smallest, goal), limit)
 
   // That can miss a short table of aliases alone. And merging moves some targets, so even the plan
   // without the option can be better. Each is improved in turn, if it's ahead.
   for is_merged in [true, false] {
     form = if is_merged { merged } else { tree }
-    rival = plain_plan(form, startup, limit)
+    rival = aliases_only(form, startup, limit)
     if search.is_better(cost_of(rival), best.cost, limit) {
       best = search.improved(draft_of(tree, sizes, kinds, form, rival, goal), limit)
     }
@@ -76,8 +50,9 @@ fn best_draft(tree: Tree, sizes: [Totals?], kinds: [Size], goal: Goal) -> Draft 
   best
 }
 
-fn plain_plan(form: Tree, startup: [List<Text>], limit: Nat) -> Plan {
-  plan.closest_plan(form, expansion.full_sizes(form), Request { limit, startup })
+// The plain plan of the tree, or of its merged form.
+fn aliases_only(form: Tree, startup: [List<Text>], limit: Nat) -> Plan {
+  plan.plain_plan(form, expansion.full_sizes(form), Request { limit, startup })
 }
 
 fn draft_of(

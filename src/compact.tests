@@ -5,6 +5,7 @@ import ./fixtures { TreeOfLookalikes, do_match, doubling_chain, link, renamed, s
 import ./outcome {
   bytes_of, check_searched_plan, join, needed_at_startup, next_path, parent_of, pick_startup,
 }
+import ./plan { Refusal }
 import ./release
 import ./tree { Entry, Node, parse_path }
 

@@ -1,4 +1,5 @@
-// Decides which repeats are copied and which are aliased, and predicts the output's size.
+// What a plan is, and what's claimed of it. This also makes the *plain* plan, which only decides
+// which repeats are copied and which are aliased.
 part proofs/plan, proofs/savings
 
 import big { Nat }
@@ -139,6 +140,15 @@ pub spec fn has_folder(items: [Item], path: [u8]) -> Bool {
   any item in items { item.path == path and not item.is_whole }
 }
 
+// What holds of every plan, however it was made and whether or not it meets the limit.
+pub spec fn Plan.is_faithful(self, tree: Tree, sizes: [Totals?], startup: [List<Text>]) -> Bool {
+  @gives_same_files(tree)
+    and @gains_no_path(tree)
+    and @adds_up(tree, sizes)
+    and @writes_each_path_once(tree)
+    and every names in startup { @has_real(tree, names) }
+}
+
 // `limit` is in bytes. A startup path is given by its names, and may be a folder.
 pub data Request { limit: Nat? = none, startup: List<List<Text>> = [] }
 
@@ -185,35 +195,30 @@ pub spec fn is_smallest(bytes: Int, tree: Tree, sizes: [Totals?], layout: Layout
     }
 }
 
-pub fn make_plan(tree: Tree, sizes: [Totals?], request: Request) -> Plan {
+// The plan with the fewest aliases that meets the limit, or else the smallest.
+pub fn plain_plan(tree: Tree, sizes: [Totals?], request: Request) -> Plan {
   proved require expansion.are_full_sizes(sizes, tree)
   claim terminates
   claim never panics
-  claim if succeeds { result.loses_no_path(tree) and result.gains_no_path(tree) }
+  claim succeeds == request.is_valid(tree)
+  claim never fails Refusal.over_limit(_)
   claim if succeeds {
-    result.adds_up(tree, sizes) and result.writes_each_path_once(tree)
+    result.is_faithful(tree, sizes, request.startup) and result.loses_no_path(tree)
   }
-
-  claim if succeeds {
-    every names in request.startup { result.has_real(tree, names) }
-  }
-
-  claim if succeeds and request.limit is some(limit) { result.size.bytes.value() <= limit.value() }
-  claim request.is_valid(tree) == (succeeds or fails Refusal.over_limit(_))
 
   // If any choice of aliases meets the limit, the plan does, with no more aliases than that one.
-  claim if request.is_valid(tree) {
+  claim if succeeds {
     layout = lay_out(tree, sizes, request.startup)
     every other: List<Bool> {
       if is_choice(other, tree, layout) and request.allows(bytes_with(other, tree, sizes, layout)) {
-        succeeds and result.table.size <= other.count(is_aliased => is_aliased)
+        request.allows(result.size.bytes.value())
+          and result.table.size <= other.count(is_aliased => is_aliased)
       }
     }
   }
 
-  claim if fails Refusal.over_limit(smallest) {
-    not request.allows(smallest.value())
-      and is_smallest(smallest.value(), tree, sizes, lay_out(tree, sizes, request.startup))
+  claim if succeeds and not request.allows(result.size.bytes.value()) {
+    is_smallest(result.size.bytes.value(), tree, sizes, lay_out(tree, sizes, request.startup))
   }
 
   if tree.follow([aliases.file_name]) is not none { fail Refusal.table_name_taken }
@@ -237,21 +242,7 @@ pub fn make_plan(tree: Tree, sizes: [Totals?], request: Request) -> Plan {
   chosen = choice.costliest(found, excess)
   is_aliased = with_chosen(is_endless, chosen)
   proof chosen_are_best(tree, sizes, layout, costs, is_endless, found, chosen, is_aliased)
-  plan = assemble(tree, sizes, layout, is_aliased)
-  if plan.size.bytes.compare(allowed) > 0 { fail Refusal.over_limit(plan.size.bytes) }
-  plan
-}
-
-// The plan with the fewest aliases that meets the limit, or else the smallest.
-pub fn closest_plan(tree: Tree, sizes: [Totals?], request: Request) -> Plan {
-  proved require expansion.are_full_sizes(sizes, tree)
-  claim if succeeds {
-    every names in request.startup { result.has_real(tree, names) }
-  }
-
-  make_plan(tree, sizes, request) catch Refusal.over_limit(smallest) {
-    make_plan(tree, sizes, Request { ..request, limit: smallest })
-  }
+  assemble(tree, sizes, layout, is_aliased)
 }
 
 fn with_chosen(before: [Bool], chosen: [Candidate]) -> List<Bool> {
@@ -307,7 +298,7 @@ fn alias_for(layout: Layout, id: Size) -> Alias {
   Alias { path: layout.places[id].path, target: layout.places[layout.home(id)].path }
 }
 
-// Any choice of aliases gives a correct plan. It's for `make_plan` to prove that its own is best.
+// Any choice of aliases gives a correct plan. It's for `plain_plan` to prove that its own is best.
 fn assemble(tree: Tree, sizes: [Totals?], layout: Layout, is_aliased: [Bool]) -> Plan {
   proved require is_finished(layout, tree, is_aliased) and is_choice(is_aliased, tree, layout)
   proved require expansion.are_full_sizes(sizes, tree) and marks_have_sizes(layout, sizes)

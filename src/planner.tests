@@ -6,7 +6,7 @@ import ./tree { Entry }
 
 // For `Case.search_alone`, since `attempt` is private.
 pub fn search_alone(tree: Tree, sizes: [Totals?], needs: Needs) -> Plan {
-  attempt(tree, sizes, needs, true)
+  attempt(tree, sizes, needs, :search(needs.request.limit else panic("a search has a limit")))
 }
 
 type Verdict = met(Plan) | over_limit(smallest: u64) | refused

@@ -1,7 +1,9 @@
 import ./cases { Case }
 import ./fixtures { TreeOfLookalikes, do_match, renamed }
 import ./outcome { carry_out, next_path, pick_startup, size_on_disk }
+import ./plan { Refusal }
 import ./privacy { ShutOut }
+import ./expansion
 
 // Whether the path `version`, or one below it, leads to something else than it does in the source.
 fn misleads(tree: Tree, table: Map<Text, Text?>, output: Map<Text, Size>, name: Str) -> Bool {

@@ -88,7 +88,7 @@ spec fn adds_chosen(is_aliased: [Bool], before: [Bool], chosen: [Candidate]) -> 
   }
 }
 
-// What make_plan knows once it has the costs.
+// What plain_plan knows once it has the costs.
 spec fn is_costed(
   tree: Tree,
   sizes: [Totals?],
