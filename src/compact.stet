@@ -37,8 +37,9 @@ fn best_draft(tree: Tree, sizes: [Totals?], kinds: [Size], goal: Goal) -> Draft 
   smallest = aliases_only(merged, startup, Nat.zero())
   var best = search.improved(draft_of(tree, sizes, kinds, merged, smallest, goal), limit)
 
-  // That can miss a short table of aliases alone. And merging moves some targets, so even the plan
-  // without the option can be better. Each is improved in turn, if it's ahead.
+  // That can miss a short table of aliases alone. And merging moves some targets, so even the plain
+  // plan can be better. The planner weighs that one too, but can only take it as it is. Here a
+  // rival that's ahead is a new start for the search, which may then find a table that beats both.
   for is_merged in [true, false] {
     form = if is_merged { merged } else { tree }
     rival = aliases_only(form, startup, limit)

@@ -8,7 +8,7 @@ import ./compact { Goal }
 import ./expansion
 import ./plan { Plan, Refusal, Request }
 import ./privacy { Audience, ShutOut }
-import ./release
+import ./release { Clash }
 import ./totals { Totals }
 import ./tree { Tree }
 
@@ -19,6 +19,9 @@ pub data Needs { request: Request, version: release.Name?, audiences: List<Audie
 fn Needs.room(self, limit: Nat) -> Nat {
   if @version is some(name) { release.room_left(limit, name) } else { limit }
 }
+
+// How the lines are chosen.
+type Method = plain | search(limit: Nat)
 
 spec fn keeps_rules(chosen: Plan, tree: Tree, sizes: [Totals?], needs: Needs) -> Bool {
   chosen.is_faithful(tree, sizes, needs.request.startup)
@@ -38,23 +41,20 @@ pub fn make_plan(tree: Tree, sizes: [Totals?], needs: Needs, has_fallbacks: Bool
   }
 
   // All that `--fallbacks` adds is more ways to meet a limit.
-  (true, some(limit)) =
-    (has_fallbacks, needs.request.limit) else return attempt(tree, sizes, needs, :plain)
-
-  // The search doesn't know all the needs, so the plain plan may still be the better one.
-  plain = attempt(tree, sizes, needs, :plain) catch refusal {
-    return attempt(tree, sizes, needs, :search(limit)) catch Refusal.over_limit(smallest) {
-      if refusal is Refusal(:over_limit(other)) and other.compare(smallest) < 0 { fail refusal }
-      fail Refusal.over_limit(smallest)
-    }
+  if has_fallbacks and needs.request.limit is some(limit) {
+    // The search is never worse than the plain plan by its own measure, but it can't see what
+    // finishing does. A release's entry may clash with either plan, or replace one of its lines,
+    // and either may lead into a private folder. So the two are weighed again once they're
+    // finished.
+    plain = answer(tree, sizes, needs, :plain)
+    searched = answer(tree, sizes, needs, :search(limit))
+    return if plain.is_better_than(searched) { plain.into_plan() } else { searched.into_plan() }
   }
 
-  compacted = attempt(tree, sizes, needs, :search(limit)) catch _ { return plain }
-  if compacted.table.size <= plain.table.size { compacted } else { plain }
+  attempt(tree, sizes, needs, :plain)
 }
 
-type Method = plain | search(limit: Nat)
-
+// Makes a plan by one method, and finishes it.
 fn attempt(tree: Tree, sizes: [Totals?], needs: Needs, method: Method) -> Plan {
   proved require expansion.are_full_sizes(sizes, tree)
   claim if succeeds { keeps_rules(result, tree, sizes, needs) }
@@ -74,10 +74,10 @@ fn attempt(tree: Tree, sizes: [Totals?], needs: Needs, method: Method) -> Plan {
 
   Needs { request, version, audiences } = needs
   var chosen = match method {
-    :plain => plan.plain_plan(tree, sizes, Request {
-      ..request,
-      limit: request.limit.map(limit => needs.room(limit)),
-    })
+    :plain => {
+      room = request.limit.map(limit => needs.room(limit))
+      plan.plain_plan(tree, sizes, Request { ..request, limit: room })
+    }
     :search(limit) => {
       goal = Goal {
         startup: request.startup,
@@ -96,4 +96,39 @@ fn attempt(tree: Tree, sizes: [Totals?], needs: Needs, method: Method) -> Plan {
 
   privacy.check(chosen, tree, request.startup, audiences)
   chosen
+}
+
+// How an attempt ended, as a value that can be compared with another.
+type Answer = met(Plan) | refused(Refusal) | clashes(Clash) | shuts_out(ShutOut)
+
+fn answer(tree: Tree, sizes: [Totals?], needs: Needs, method: Method) -> Answer {
+  proved require expansion.are_full_sizes(sizes, tree)
+
+  Answer.met(attempt(tree, sizes, needs, method)) catch failure {
+    match failure {
+      Refusal(reason) => :refused(reason)
+      Clash(reason) => :clashes(reason)
+      ShutOut(reason) => :shuts_out(reason)
+    }
+  }
+}
+
+// A plan beats a refusal, a shorter table beats a longer one, and of two refusals for size the
+// smaller wins.
+fn Answer.is_better_than(self, other: Answer) -> Bool {
+  match (self, other) {
+    (:met(mine), :met(theirs)) => mine.table.size < theirs.table.size
+    (:met(_), _) => true
+    (:refused(:over_limit(mine)), :refused(:over_limit(theirs))) => mine.compare(theirs) < 0
+    else => false
+  }
+}
+
+fn Answer.into_plan(take self) -> Plan {
+  match take self {
+    :met(chosen) => chosen
+    :refused(reason) => fail reason
+    :clashes(reason) => fail reason
+    :shuts_out(reason) => fail reason
+  }
 }
