@@ -4,7 +4,7 @@
 // points to it. Only a place that a lookup can get to, which is *visited*, costs anything, apart
 // from the startup paths.
 //
-// The search may try thousands of changes that each visit the same huge folder. So a change has to
+// The search may make thousands of changes that each visit the same huge folder. So a change has to
 // take time for the lines that come and go, and not for the files. A place that a lookup gets to
 // just by its own path is *carried* by its folder, which keeps a total for all that it carries.
 import big { Nat }
@@ -21,6 +21,11 @@ pub data Cost { file_bytes: Nat, table_bytes: Int, lines: Int, fallbacks: Int, a
 
 pub fn Cost.bytes(self) -> Nat { @file_bytes.add(Nat.from_u64(u64(@table_bytes))) }
 
+fn Cost.add_lines(edit self, lines: Int, bytes: Int, sign: Int) {
+  @lines += sign * lines
+  @table_bytes += sign * bytes
+}
+
 // What's known of a place before anything is chosen.
 data Facts {
   children: List<Size>,
@@ -31,19 +36,27 @@ data Facts {
   is_endless: Bool = false,
 }
 
-type Change = alias(Size) | fallback(Size) | pointer(place: Size, count: Int)
+type Change = flip_alias(Size) | flip_fallback(Size) | add_pointers(place: Size, count: Int)
+
+// The change that undoes this one. A flip undoes itself.
+fn Change.inverse(self) -> Change {
+  if self is :add_pointers(id, count) { :add_pointers(id, -count) } else { self }
+}
 
 pub type Draft {
   pub readonly layout: Layout,
-  pub readonly homes: List<Size>,
   pub readonly cost: Cost,
   pub readonly permitted: List<Fallback?>,
   pub readonly is_aliased: List<Bool>,
   pub readonly falls_back: List<Bool>,
   facts: List<Facts>,
-  // For each place, how many folders fall back on it.
+  // For each place, the home of its node, which is where an alias there would point.
+  targets: List<Size>,
+  // How many folders fall back on it.
   dependents: List<Int>,
-  // How many lines of visited folders lead to it. One that's always visited has one more.
+  // Whether a lookup gets to it whatever is chosen.
+  is_always_visited: List<Bool>,
+  // How many lines of visited folders lead to it.
   pointers: List<Int>,
   // What a visit adds to the files' bytes, for the place and all that it carries.
   loads: List<Nat>,
@@ -54,7 +67,8 @@ pub type Draft {
   history: List<Change> = [],
 }
 
-// The layout may be of the tree or of its merged form. `table` has the aliases to start with.
+// The layout may be of the tree or of its merged form, and `permitted` has each place's fallback.
+// `table` has the aliases to start with.
 pub fn Draft.new(
   tree: Tree,
   sizes: [Totals?],
@@ -64,8 +78,8 @@ pub fn Draft.new(
 ) -> Draft {
   proved require layout.places.all(place => layout.homes.get(place.node) is some(some(_)))
 
-  homes = layout.targets()
-  var facts = List.filled_by(homes.size, id => facts_of(tree, layout, id, homes[id]))
+  targets = layout.targets()
+  var facts = List.filled_by(targets.size, id => facts_of(tree, layout, id, targets[id]))
   var file_bytes = Nat.zero(), loads = facts.map(_ => Nat.zero())
   for id, place in layout.places {
     if place.is_kept() and tree.nodes[place.node] is :folder(_) { continue }
@@ -83,7 +97,7 @@ pub fn Draft.new(
   table_bytes = aliases.empty_table_bytes
   var draft = Draft {
     cost: Cost { file_bytes, table_bytes, lines: 0, fallbacks: 0, aliases: 0 },
-    permitted,
+    is_always_visited: always_visited(layout, targets, permitted),
     is_aliased: layout.places.map(place => aliased.has(place.path)),
     falls_back: facts.map(_ => false),
     dependents: facts.map(_ => 0),
@@ -91,42 +105,48 @@ pub fn Draft.new(
     loads,
     with_lines: facts.map(_ => Set<Size>()),
     layout,
-    homes,
+    permitted,
+    targets,
     facts,
   }
 
-  draft.count_all()
+  draft.price_start()
   draft
 }
 
-fn Draft.count_all(edit self) {
-  // No choice keeps a lookup from a home unless a name on its way can fall back. Only the top needs
-  // its pointer, but with theirs a change has fewer folders above it to update.
-  var always_visited: List<Size> = [0]
-  @pointers[0] = 1
-  for id in 1..@facts.size {
-    folder = @layout.places[id].parent
-    may_fall_back = @permitted[folder] is some(offer) and offer.is_same[@layout.position(id)]
-    if @homes[id] == id and @pointers[folder] > 0 and not may_fall_back {
-      @pointers[id] = 1
-      always_visited.push(id)
-    }
+// No choice keeps a lookup from a home unless a name on its way can fall back. Only the top has to
+// be marked, but a home that's marked isn't carried, so a change has fewer folders above it to
+// update.
+fn always_visited(layout: Layout, targets: [Size], permitted: [Fallback?]) -> List<Bool> {
+  var is_marked = List.filled_by(targets.size, id => id == 0)
+  for id in 1..targets.size {
+    folder = layout.places[id].parent
+    may_fall_back = permitted[folder] is some(offer) and offer.is_same[layout.position(id)]
+    is_marked[id] = targets[id] == id and is_marked[folder] and not may_fall_back
   }
 
+  is_marked
+}
+
+// Works out what each folder carries, and what the draft costs before any change.
+fn Draft.price_start(edit self) {
   for id in reverse 1..@facts.size {
     folder = @layout.places[id].parent
     if @is_carried(id) { @loads[folder] = @loads[folder].add(@loads[id]) }
     @update_with_lines(id)
   }
 
-  for id in always_visited { @count_place(id, 1) }
+  for id in 0..@facts.size {
+    if @is_always_visited[id] { @charge_visit(id, 1) }
+  }
+
   @settle()
 }
 
-fn facts_of(tree: Tree, layout: Layout, id: Size, home: Size) -> Facts {
+fn facts_of(tree: Tree, layout: Layout, id: Size, target: Size) -> Facts {
   Facts {
     children: layout.children(tree, id),
-    alias_bytes: line_from(layout, id, home).bytes(),
+    alias_bytes: line_from(layout, id, target).bytes(),
     own_bytes: line_from(layout, id, id).bytes(),
   }
 }
@@ -136,6 +156,8 @@ fn line_from(layout: Layout, id: Size, target: Size) -> Alias {
 }
 
 pub fn Draft.children(self, id: Size) -> [Size] { @facts[id].children }
+
+pub fn Draft.is_home(self, id: Size) -> Bool { @targets[id] == id }
 
 // How a lookup gets past a name in a folder.
 type Route = direct | own_line | alias | fallback
@@ -147,14 +169,17 @@ fn Draft.route(self, id: Size) -> Route {
   if @is_aliased[id] { :alias } else if falls_back { :own_line } else { :direct }
 }
 
+// Whether it's visited without being carried.
+fn Draft.stands_alone(self, id: Size) -> Bool { @is_always_visited[id] or @pointers[id] > 0 }
+
 fn Draft.is_carried(self, id: Size) -> Bool {
-  @pointers[id] == 0 and @route(id) is :direct | :own_line
+  not @stands_alone(id) and @route(id) is :direct | :own_line
 }
 
 fn Draft.is_visited(self, id: Size) -> Bool {
   var carrier = id
   while @is_carried(carrier) { carrier = @layout.places[carrier].parent }
-  @pointers[carrier] > 0
+  @stands_alone(carrier)
 }
 
 fn Draft.fallback_of(self, id: Size) -> read Fallback {
@@ -165,7 +190,7 @@ fn Draft.fallback_of(self, id: Size) -> read Fallback {
 pub fn Draft.may_switch_alias(self, id: Size) -> Bool {
   place = @layout.places[id]
   place.branch == id
-    and @homes[id] != id
+    and not @is_home(id)
     and not place.is_startup
     and not @facts[id].is_endless
     and @is_asked_for(id)
@@ -187,9 +212,9 @@ pub fn Draft.may_switch_fallback(self, id: Size) -> Bool {
 pub fn Draft.switch_alias(edit self, id: Size) {
   require @may_switch_alias(id)
 
-  @count_entry(id, -1)
-  @record(:alias(id))
-  @count_entry(id, 1)
+  @charge_repeat(id, -1)
+  @record(:flip_alias(id))
+  @charge_repeat(id, 1)
   @settle()
 }
 
@@ -197,83 +222,83 @@ pub fn Draft.switch_alias(edit self, id: Size) {
 pub fn Draft.switch_fallback(edit self, id: Size) {
   require @may_switch_fallback(id)
 
-  @count_place(id, -1)
-  @record(:fallback(id))
-  @count_place(id, 1)
+  @charge_visit(id, -1)
+  @record(:flip_fallback(id))
+  @charge_visit(id, 1)
   @settle()
 }
 
-// Adds the cost of a visited place and all that it carries if `sign` is 1, and takes it off if
-// that's -1.
-fn Draft.count_place(edit self, id: Size, sign: Int) {
+// Each `charge_` method adds something to the cost if `sign` is 1, and takes it off if that's -1.
+
+// A visit costs the files and the lines of the place, and of all that it carries.
+fn Draft.charge_visit(edit self, id: Size, sign: Int) {
   @cost.file_bytes = shifted(@cost.file_bytes, @loads[id], sign)
-  @count_lines_in(id, sign)
+  @charge_lines_below(id, sign)
+}
+
+// A repeat costs its route, and a visit too if it's copied.
+fn Draft.charge_repeat(edit self, id: Size, sign: Int) {
+  @charge_route(id, sign)
+  if @is_carried(id) { @charge_visit(id, sign) }
+}
+
+// A folder's fallback, its entries' routes, and the same for each folder that it carries.
+fn Draft.charge_lines_below(edit self, id: Size, sign: Int) {
+  if @falls_back[id] {
+    Fallback { target, lines, table_bytes, .. } = @fallback_of(id)
+    @pending.push((target, sign))
+    @cost.fallbacks += sign
+    @cost.add_lines(lines, table_bytes, sign)
+  }
+
+  for index in 0..@with_lines[id].size {
+    entry = @with_lines[id].key_at(index)
+    @charge_route(entry, sign)
+    if @is_carried(entry) { @charge_lines_below(entry, sign) }
+  }
+}
+
+// The one line, if any, that gets a lookup past this place's name.
+fn Draft.charge_route(edit self, id: Size, sign: Int) {
+  match @route(id) {
+    :own_line => @cost.add_lines(1, @facts[id].own_bytes, sign)
+    :alias => {
+      @pending.push((@targets[id], sign))
+      @cost.aliases += sign
+      @cost.add_lines(1, @facts[id].alias_bytes, sign)
+    }
+    :direct | :fallback => {}
+  }
 }
 
 fn shifted(total: Nat, bytes: Nat, sign: Int) -> Nat {
   if sign > 0 { total.add(bytes) } else { total.checked_sub(bytes) else panic("they were counted") }
 }
 
-fn Draft.count_lines_in(edit self, id: Size, sign: Int) {
-  if @falls_back[id] {
-    Fallback { target, lines, table_bytes, .. } = @fallback_of(id)
-    @pending.push((target, sign))
-    @cost.fallbacks += sign
-    @count_lines(lines, table_bytes, sign)
-  }
-
-  for index in 0..@with_lines[id].size {
-    entry = @with_lines[id].key_at(index)
-    @count_line_of(entry, sign)
-    if @is_carried(entry) { @count_lines_in(entry, sign) }
-  }
-}
-
-fn Draft.count_entry(edit self, id: Size, sign: Int) {
-  @count_line_of(id, sign)
-  if @is_carried(id) { @count_place(id, sign) }
-}
-
-fn Draft.count_line_of(edit self, id: Size, sign: Int) {
-  match @route(id) {
-    :own_line => @count_lines(1, @facts[id].own_bytes, sign)
-    :alias => {
-      @pending.push((@homes[id], sign))
-      @cost.aliases += sign
-      @count_lines(1, @facts[id].alias_bytes, sign)
-    }
-    :direct | :fallback => {}
-  }
-}
-
-fn Draft.count_lines(edit self, lines: Int, bytes: Int, sign: Int) {
-  @cost.lines += sign * lines
-  @cost.table_bytes += sign * bytes
-}
-
+// Applies the pending pointers, and charges for each place that they bring into or out of reach.
 // The new pointers go first, so a place that keeps one isn't counted out and in again.
 fn Draft.settle(edit self) {
   while @pending.pop() is some((id, sign)) {
     was_visited = @is_visited(id)
-    @record(:pointer(id, sign))
-    if @is_visited(id) != was_visited { @count_place(id, sign) }
+    @record(:add_pointers(id, sign))
+    if @is_visited(id) != was_visited { @charge_visit(id, sign) }
   }
 }
 
 fn Draft.record(edit self, change: Change) {
-  @apply(change, 1)
+  @apply(change)
   @history.push(change)
 }
 
-// With a `sign` of -1, it undoes the change.
-fn Draft.apply(edit self, change: Change, sign: Int) {
+// This keeps `loads` and `with_lines` right, but leaves the cost to the caller.
+fn Draft.apply(edit self, change: Change) {
   match change {
-    :alias(id) => {
+    :flip_alias(id) => {
       @unload(id)
       @is_aliased[id] = not @is_aliased[id]
       @reload(id)
     }
-    :fallback(id) => {
+    :flip_fallback(id) => {
       entries = copy @children(id)
       for entry in entries { @unload(entry) }
       @falls_back[id] = not @falls_back[id]
@@ -281,9 +306,9 @@ fn Draft.apply(edit self, change: Change, sign: Int) {
       for entry in entries { @reload(entry) }
       @update_with_lines(id)
     }
-    :pointer(id, count) => {
+    :add_pointers(id, count) => {
       @unload(id)
-      @pointers[id] += sign * count
+      @pointers[id] += count
       @reload(id)
     }
   }
@@ -323,7 +348,7 @@ pub type Checkpoint { pub readonly cost: Cost, changes: Size }
 pub fn Draft.checkpoint(self) -> Checkpoint { Checkpoint { cost: @cost, changes: @history.size } }
 
 pub fn Draft.go_back(edit self, to: Checkpoint) {
-  while @history.size > to.changes and @history.pop() is some(change) { @apply(change, -1) }
+  while @history.size > to.changes and @history.pop() is some(change) { @apply(change.inverse()) }
   @cost = to.cost
 }
 
@@ -332,8 +357,8 @@ pub fn Draft.go_back(edit self, to: Checkpoint) {
 pub fn Draft.forget_unused(edit self) {
   for id in 0..@facts.size {
     is_chosen = @is_aliased[id] and not @facts[id].is_endless
-    if is_chosen and not @is_asked_for(id) { @apply(:alias(id), 1) }
-    if @falls_back[id] and not @is_visited(id) { @apply(:fallback(id), 1) }
+    if is_chosen and not @is_asked_for(id) { @apply(:flip_alias(id)) }
+    if @falls_back[id] and not @is_visited(id) { @apply(:flip_fallback(id)) }
   }
 
   @history.clear()
@@ -389,7 +414,7 @@ pub fn Draft.table(self, tree: Tree) -> List<Alias> {
     for id in @facts[folder].children {
       match @route(id) {
         :own_line => table.push(line_from(@layout, id, id))
-        :alias => table.push(line_from(@layout, id, @homes[id]))
+        :alias => table.push(line_from(@layout, id, @targets[id]))
         :direct | :fallback => {}
       }
     }

@@ -13,13 +13,13 @@ pub data Fallback { target: Size, is_same: List<Bool>, lines: Int, table_bytes: 
 pub fn permitted(tree: Tree, kinds: [Size], layout: Layout) -> List<Fallback?> {
   proved require layout.places.all(place => layout.homes.get(place.node) is some(some(_)))
 
-  homes = layout.targets()
+  targets = layout.targets()
 
   // Many small folders may fall back on a huge one, so their nulls are priced without being listed.
   all_names_bytes = tree.nodes.map(node => node.entries().sum(entry => name_bytes(entry.name)))
 
   List.filled_by(layout.places.size, id => {
-    target = try main_holder(tree, layout, homes, id)
+    target = try main_holder(tree, layout, targets, id)
     (place, other) = (layout.places[id], layout.places[target])
     theirs = tree.nodes[other.node]
 
@@ -70,17 +70,17 @@ pub fn lines_for(tree: Tree, layout: Layout, id: Size, target: Size) -> List<Ali
 }
 
 // The other folder that holds the most of this home's targets under the same names.
-fn main_holder(tree: Tree, layout: Layout, homes: [Size], id: Size) -> Size? {
-  if homes[id] != id { return none }
+fn main_holder(tree: Tree, layout: Layout, targets: [Size], id: Size) -> Size? {
+  if targets[id] != id { return none }
 
   var held = Map<Size, Int>()
   for child in layout.children(tree, id) {
-    target = homes[child]
+    target = targets[child]
     if target == 0 or name_at(tree, layout, target) != name_at(tree, layout, child) { continue }
 
     // The target may be in a folder that has only its startup paths. That folder's home has the
     // rest.
-    holder = homes[layout.places[target].parent]
+    holder = targets[layout.places[target].parent]
     if holder != id { held.increment(holder) }
   }
 

@@ -1,4 +1,4 @@
-// Chooses aliases and fallbacks, by changing a draft for as long as any one change improves it.
+// Chooses aliases and fallbacks, by changing a draft for as long as any one trial improves it.
 //
 // While a draft is over the limit, nothing here depends on what the limit is. So every limit that's
 // refused ends at the same draft, and every limit that this draft meets succeeds.
@@ -14,7 +14,7 @@ pub fn is_better(one: Cost, other: Cost, limit: Nat) -> Bool {
 
 fn excess(bytes: Nat, limit: Nat) -> Nat { bytes.checked_sub(limit) else Nat.zero() }
 
-// It ends because each change that's kept makes the draft better.
+// It ends because each trial that's kept makes the draft better.
 pub fn improved(take draft: Draft, limit: Nat) -> Draft {
   offers = best_offers_first(draft)
   loop {
@@ -26,27 +26,29 @@ pub fn improved(take draft: Draft, limit: Nat) -> Draft {
     }
 
     draft.forget_unused()
-    for change in cheapest_removals_first(edit draft) { keep_if_better(edit draft, limit, change) }
+    for trial in cheapest_removals_first(edit draft) { keep_if_better(edit draft, limit, trial) }
 
     if draft.cost == start { return draft }
   }
 }
 
-type Change = add_fallback(Size) | remove_fallback(Size) | remove_alias(Size)
+// What the search tries as a whole, and then keeps or undoes. It may take many changes to the
+// draft.
+type Trial = add_fallback(Size) | remove_fallback(Size) | remove_alias(Size)
 
-fn keep_if_better(edit draft: Draft, limit: Nat, change: Change) {
+fn keep_if_better(edit draft: Draft, limit: Nat, trial: Trial) {
   before = draft.checkpoint()
-  make(edit draft, change)
-  if change is :remove_fallback(folder) {
+  make(edit draft, trial)
+  if trial is :remove_fallback(folder) {
     make_up_with_aliases(edit draft, folder, before.cost, limit)
   }
 
   if not is_better(draft.cost, before.cost, limit) { draft.go_back(before) }
 }
 
-// An earlier change may have ruled this one out, and then it does nothing.
-fn make(edit draft: Draft, change: Change) {
-  match change {
+// An earlier trial may have ruled this one out, and then it does nothing.
+fn make(edit draft: Draft, trial: Trial) {
+  match trial {
     :add_fallback(folder) => {
       // allow(slow-guard): the check only goes up through the folders above this one.
       draft.switch_fallback(folder)
@@ -93,7 +95,7 @@ fn best_offers_first(draft: Draft) -> List<Size> {
     offer = permitted else continue
     var saved = -offer.lines
     for index, id in draft.children(folder) {
-      is_home = draft.homes[id] == id
+      is_home = draft.is_home(id)
       if offer.is_same[index] and not is_home { saved += 1 }
       if is_home and not offer.is_same[index] { saved -= 1 }
     }
@@ -106,10 +108,10 @@ fn best_offers_first(draft: Draft) -> List<Size> {
 }
 
 // The spare room goes first to what frees a line for the fewest bytes, and last to what frees none.
-fn cheapest_removals_first(edit draft: Draft) -> List<Change> {
-  var priced = List<(Change, Nat)>(), freeing_none = List<Change>()
+fn cheapest_removals_first(edit draft: Draft) -> List<Trial> {
+  var priced = List<(Trial, Nat)>(), freeing_none = List<Trial>()
   for id in 0..draft.is_aliased.size {
-    change: Change = if draft.falls_back[id] {
+    trial: Trial = if draft.falls_back[id] {
       :remove_fallback(id)
     } else if draft.is_aliased[id] and draft.may_switch_alias(id) {
       :remove_alias(id)
@@ -118,16 +120,16 @@ fn cheapest_removals_first(edit draft: Draft) -> List<Change> {
     }
 
     before = draft.checkpoint()
-    make(edit draft, change)
+    make(edit draft, trial)
     lines = u64.of(before.cost.lines - draft.cost.lines) else 0
     match excess(draft.cost.bytes(), before.cost.bytes()).div_rem(Nat.from_u64(lines)) {
-      some(each) => priced.push((change, each.quotient))
-      none => freeing_none.push(change)
+      some(each) => priced.push((trial, each.quotient))
+      none => freeing_none.push(trial)
     }
 
     draft.go_back(before)
   }
 
   priced.sort_with((a, b) => a.1.compare(b.1) < 0)
-  priced.map(((change, _)) => change) + freeing_none
+  priced.map(((trial, _)) => trial) + freeing_none
 }
