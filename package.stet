@@ -6,3 +6,4 @@ limits src/main.stet
   may read anything
   may edit args
   only src/source may use system.any_path
+  only src/source, src/access may use src/source.disk_path

@@ -7,6 +7,7 @@ import json
 import settings
 import sockets
 import system
+import ./access
 import ./aliases
 import ./expansion
 import ./output
@@ -99,7 +100,7 @@ fn predict(found: Source, options: Options) -> Plan {
 
   sizes = expansion.full_sizes(found.tree)
   io.write_stdout(report.findings(found, sizes[top]))
-  needs = planner.Needs { request, version: options.release, audiences: found.audiences() }
+  needs = planner.Needs { request, version: options.release, audiences: access.audiences(found) }
   chosen = planner.make_plan(found.tree, sizes, needs, options.fallbacks)
   io.write_stdout(report.decisions(chosen, options.release))
   chosen

@@ -6,11 +6,12 @@ import file_trees { TreeWriter }
 import io
 import system
 import unix
+import ./access
 import ./aliases
 import ./plan { Item, Plan }
 import ./source { Source }
 import ./totals { Totals }
-import ./tree { child_path, top }
+import ./tree { child_path }
 
 // A blowup is refused before it fills the disk. This can't promise that the rest will fit.
 pub fn check_room(folder: Path, size: Totals) {
@@ -40,7 +41,7 @@ pub fn write(source: Source, plan: Plan, out: Path) {
     max_depth: Size.largest(),
     allow_control_chars: true,
     allow_executable: true,
-    mode: (source.mode_of(top) & 0o066) | 0o600,
+    mode: access.mode_for_output(source),
   }
 
   file_trees.save_tree_with(out, options, writer => {
@@ -63,12 +64,15 @@ pub fn write(source: Source, plan: Plan, out: Path) {
 // Writes a file or an empty folder, and returns what it wrote.
 fn write_one(edit writer: TreeWriter, source: Source, item: Item) -> Totals {
   if source.tree.nodes[item.node] is :folder(_) {
-    if item.path != "" { writer.add_folder(item.path, source.mode_of(item.node)) }
+    if item.path != "" {
+      writer.add_folder(item.path, access.mode_for_copy(source, item.node))
+    }
+
     return Totals.new(folders: 1)
   }
 
   var bytes: u64 = 0
-  writer.add_file(item.path, source.mode_of(item.node), add => {
+  writer.add_file(item.path, access.mode_for_copy(source, item.node), add => {
     source.read_file(item.node, chunk => {
       bytes += u64(chunk.size)
       add(chunk)

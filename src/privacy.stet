@@ -4,8 +4,8 @@ import ./aliases
 import ./plan { Plan }
 import ./tree { Tree, child_path, top }
 
-// The group, or others. `is_open` says of each node whether they may read its copy, or enter it if
-// it's a folder.
+// The group or others, as access.stet works them out. `is_open` says of each node whether they may
+// read its copy, or enter it if it's a folder.
 pub data Audience { is_open: List<Bool> }
 
 // Each aliased path that takes a file from someone, with the private folder that it leads into.

@@ -3,8 +3,7 @@
 import file_details
 import io
 import system
-import ./modes
-import ./privacy { Audience }
+import ./access { Reach, Survey }
 import ./tree { Entry, Node, Tree, top }
 
 // Where a node is on the disk, by an absolute path with no links in it, and what was seen there.
@@ -19,16 +18,8 @@ pub table Defect | message: Str {
 
 pub data LeftOut { path: Text, defect: Defect }
 
-// `origins` and `masks` have an item for each of the tree's nodes. A mask has the mode bits of
-// those who can get through the folders above the node, by any of its hard links. `everywhere`
-// has those of whoever can get into every folder.
-pub data Source {
-  tree: Tree,
-  origins: List<Origin>,
-  masks: List<Int>,
-  everywhere: Int,
-  left_out: List<LeftOut>,
-}
+// `origins` has an item for each of the tree's nodes.
+pub data Source { tree: Tree, origins: List<Origin>, reach: Reach, left_out: List<LeftOut> }
 
 // The node's own path, as a message shows it.
 pub fn Source.path_of(self, node: Size) -> Text { below(@origins[top].path, @origins[node].path) }
@@ -36,42 +27,6 @@ pub fn Source.path_of(self, node: Size) -> Text { below(@origins[top].path, @ori
 // Whether `path` is in any folder that the source reaches. It doesn't have to exist.
 pub fn Source.would_hold(self, path: Path) -> Bool {
   @origins.any(origin => origin.stat.kind is :folder and io.is_within(path, disk_path(origin.path)))
-}
-
-// The node's mode, less the rights of those who can't get to it, or into it. Its copy may be in a
-// folder that's open to them.
-pub fn Source.mode_of(self, node: Size) -> Int {
-  origin = @origins[node]
-  mode = modes.read(disk_path(origin.path)) & @masks[node]
-  if origin.stat.kind is :folder { mode & who_may_enter(mode) } else { mode }
-}
-
-// Of the group and others, those who can get into the output but not into all of its folders. For
-// anyone else it doesn't matter where a file is, and most sources need no more modes read.
-pub fn Source.audiences(self) -> List<Audience> {
-  top_mode = @mode_of(top)
-  classes = [0o070, 0o007].filter(class => {
-    (top_mode & class & 0o044) != 0 and (@everywhere & class) == 0
-  })
-
-  if classes.is_empty() { return [] }
-
-  rights = List.filled_by(@origins.size, node => {
-    @mode_of(node) & (if @origins[node].stat.kind is :folder { 0o011 } else { 0o044 })
-  })
-
-  var audiences =
-    classes.map(class => Audience { is_open: rights.map(bits => (bits & class) != 0) })
-  audiences.dedup()
-  audiences
-}
-
-// A mask that keeps the owner's rights, and those of the group and of others if they may enter.
-fn who_may_enter(folder_mode: Int) -> Int {
-  var mask = 0o700
-  if (folder_mode & 0o010) != 0 { mask |= 0o070 }
-  if (folder_mode & 0o001) != 0 { mask |= 0o007 }
-  mask
 }
 
 // Passes a file's bytes to `f`. Fails if it's no longer the file that the plan was made for.
@@ -96,11 +51,9 @@ type Identity = file(device: Int, inode: Int) | folder(Text)
 type Scan {
   top_path: Text,
   allowed_folders: List<Text>,
+  survey: Survey,
   origins: List<Origin> = [],
-  masks: List<Int> = [],
-  everywhere: Int = 0o777,
   node_by_identity: Map<Identity, Size> = Map(),
-  mask_by_folder: Map<Text, Int> = Map(),
   left_out: List<LeftOut> = [],
 }
 
@@ -111,7 +64,8 @@ pub fn scan(folder: Path, outside: [Path] = []) -> Source {
 
   top_path = io.real_path(folder)
   allowed_folders = outside.map(path => io.real_path(path)) + [top_path]
-  var state = Scan { top_path, allowed_folders }, nodes = List<Node>()
+  var state = Scan { top_path, allowed_folders, survey: Survey.new(top_path) }
+  var nodes = List<Node>()
   _ = state.node_for(Origin { path: top_path, stat })
 
   // Reading a folder adds an origin for each new thing in it.
@@ -127,8 +81,7 @@ pub fn scan(folder: Path, outside: [Path] = []) -> Source {
   Source {
     tree: Tree { nodes },
     origins: state.origins,
-    masks: state.masks,
-    everywhere: state.everywhere,
+    reach: state.survey.reach,
     left_out: state.left_out,
   }
 }
@@ -140,9 +93,7 @@ fn Scan.read_folder(edit self, origin: Origin) -> List<Entry> {
     fail io.error(path, :changed)
   }
 
-  mask = who_may_enter(modes.of_folder(folder, path)) & @mask_inside(folder_of(origin.path))
-  @mask_by_folder[origin.path] = mask
-  @everywhere &= mask
+  @survey.add_folder(folder, origin.path)
 
   var entries = List<Entry>()
   for listed in folder.list() {
@@ -189,30 +140,15 @@ fn Scan.node_for(edit self, origin: Origin) -> Size {
   }
 
   node = @node_by_identity.get_or_insert(identity, @origins.size)
-  if node == @origins.size {
-    @origins.push(origin)
-    @masks.push(0)
-  }
-
-  mask = @mask_inside(folder_of(origin.path))
-  @masks[node] |= mask
+  if node == @origins.size { @origins.push(origin) }
+  @survey.add_path(node, origin.path)
   node
 }
 
-// Who can get into this folder from the source's top. The output has a top of its own to guard it.
-fn Scan.mask_inside(edit self, folder: Str) -> Int {
-  if is_within(@top_path, folder) { return 0o777 }
-  if @mask_by_folder.get(folder) is some(known) { return known }
-
-  mask = who_may_enter(modes.read(disk_path(folder))) & @mask_inside(folder_of(folder))
-  @mask_by_folder[folder] = mask
-  mask
-}
-
 // Links are the input here, so they have to be able to choose a path. `follow` limits where to.
-fn disk_path(absolute: Str) -> Path { system.any_path(absolute) }
+pub fn disk_path(absolute: Str) -> Path { system.any_path(absolute) }
 
-fn folder_of(absolute: Str) -> Str {
+pub fn folder_of(absolute: Str) -> Str {
   folder = absolute.cut_last('/').0
   if folder == "" { "/" } else { folder }
 }
@@ -223,7 +159,7 @@ fn as_prefix(folder: Str) -> Text {
   if folder == "/" { folder } else { "{folder}/" }
 }
 
-fn is_within(path: Str, folder: Str) -> Bool {
+pub fn is_within(path: Str, folder: Str) -> Bool {
   path == folder or path.starts_with(as_prefix(folder))
 }
 

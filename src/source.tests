@@ -8,7 +8,7 @@ fn origin_of(path: Str) -> Origin {
 }
 
 fn new_scan() -> Scan {
-  Scan { top_path: "/here/app", allowed_folders: ["/here/app"] }
+  Scan { top_path: "/here/app", allowed_folders: ["/here/app"], survey: Survey.new("/here/app") }
 }
 
 test "files on two disks aren't repeats, even if they have the same inode number" {
