@@ -3,6 +3,7 @@ import file_details
 import io
 import random { Rng }
 import system
+import ./access { Class }
 import ./totals { Totals }
 import ./tree { Entry, Node, Tree, child_path }
 
@@ -53,18 +54,27 @@ pub fn make_source_of(tree: Tree) -> List<Text> {
 
 pub fn mode_at(path: Path) -> Int? { file_details.metadata(path, follow: false)?.mode }
 
-// Whether the modes of the folders above it let the group (`shift` is 3) or others (0) get to this
-// path, and its own mode gives them the right `last`.
-pub fn has_right(path: Str, shift: Int, last: Int) -> Bool {
+pub type Right = read | enter
+
+// These are spelled out, so that a slip in access.stet isn't repeated here.
+table bit_for(class: Class, right: Right) -> Int {
+  :group  | :read  => 0o040
+  :group  | :enter => 0o010
+  :others | :read  => 0o004
+  :others | :enter => 0o001
+}
+
+// Whether the modes of the folders above it let this class get to the path, and its own mode gives
+// them the right.
+pub fn has_right(path: Str, class: Class, right: Right) -> Bool {
   names = path.split('/').list()
   every depth in 1..=names.size {
-    needed = if depth == names.size { last } else { 0o1 }
-    mode_at(system.any_path(names[..depth].join("/"))) is some(mode)
-      and ((mode >> shift) & needed) != 0
+    needed = bit_for(class, if depth == names.size { right } else { :enter })
+    mode_at(system.any_path(names[..depth].join("/"))) is some(mode) and (mode & needed) != 0
   }
 }
 
-pub fn can_read(path: Str, shift: Int) -> Bool { has_right(path, shift, 0o4) }
+pub fn can_read(path: Str, class: Class) -> Bool { has_right(path, class, :read) }
 
 pub const folder_modes = [0o755, 0o755, 0o750, 0o705, 0o700, 0o744, 0o711]
 pub const file_modes = [0o644, 0o644, 0o640, 0o600]

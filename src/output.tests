@@ -1,6 +1,7 @@
 import sim
 import system { FakeDisk }
 import tasks
+import ./access { Class }
 import ./cases { Case }
 import ./fixtures { can_read, file_modes, folder_modes, make_source, mode_at }
 import ./source { scan }
@@ -108,14 +109,14 @@ test "a copy can be read by just those who can read its original by some name" (
   file_details.chmod("app/a/b/one", file_modes[picks[5] % 4])
   file_details.chmod("art/d/two", file_modes[picks[6] % 4])
   write_after(() => {})
-  for shift in [3, 0] {
-    (by_folders, two) = (can_read("app/a/b/one", shift), can_read("art/d/two", shift))
-    one = by_folders or can_read("app/c/one", shift)
-    expect can_read("out/to_one", shift) == one and can_read("out/to_two", shift) == two
-    expect can_read("out/a/b/one", shift) == by_folders
-      and can_read("out/to_b/one", shift) == by_folders
-    expect can_read("out/c/one", shift) == can_read("app/c/one", shift)
-    expect can_read("out/to_d/two", shift) == two
+  for class in Class.all {
+    (by_folders, two) = (can_read("app/a/b/one", class), can_read("art/d/two", class))
+    one = by_folders or can_read("app/c/one", class)
+    expect can_read("out/to_one", class) == one and can_read("out/to_two", class) == two
+    expect can_read("out/a/b/one", class) == by_folders
+      and can_read("out/to_b/one", class) == by_folders
+    expect can_read("out/c/one", class) == can_read("app/c/one", class)
+    expect can_read("out/to_d/two", class) == two
   }
 }
 

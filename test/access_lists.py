@@ -8,11 +8,20 @@ import struct
 import subprocess
 import sys
 
+GROUP, OTHERS = "group", "others"
+READ, WRITE, ENTER = 4, 2, 1
+SHIFTS = {GROUP: 3, OTHERS: 0}
+
+
+def rights_in(mode, who):
+    return mode >> SHIFTS[who] & (READ | WRITE | ENTER)
+
 
 def set_list(path, mode, user, mask):
     """Gives `path` the rights in `mode`, and `user` for one other user. `mask` limits that user and
     the group, and is what the group's bits show from then on."""
-    entries = [(1, mode >> 6), (2, user), (4, mode >> 3 & 7), (16, mask), (32, mode & 7)]
+    entries = [(1, mode >> 6), (2, user), (4, rights_in(mode, GROUP)), (16, mask),
+               (32, rights_in(mode, OTHERS))]
     packed = [struct.pack("<HHi", tag, rights, 1234 if tag == 2 else -1) for tag, rights in entries]
     os.setxattr(path, "system.posix_acl_access", struct.pack("<I", 2) + b"".join(packed))
 
@@ -47,25 +56,27 @@ def check_drawn_rights(rng):
     for path in FOLDERS + FILES:
         choices = [5, 5, 5, 7, 1, 4, 0] if path in FOLDERS else [4, 4, 6, 0]
         group, others, user, mask = rng.choices(choices, k=4)
-        mode = (0o700 if path in FOLDERS else 0o600) | group << 3 | others
+        mode = (0o700 if path in FOLDERS else 0o600) | group << SHIFTS[GROUP] | others << SHIFTS[OTHERS]
         os.chmod(path, mode)
         if rng.random() < 0.4:
             set_list(path, mode, user, mask)
             group &= mask & others
-        rights[path] = {3: group, 0: others}
+        rights[path] = {GROUP: group, OTHERS: others}
 
     write()
     for path in FILES:
         above = [folder for folder in FOLDERS if path.startswith(folder + "/")]
-        for shift in [3, 0]:
-            could = (rights["app"][shift] & 5 == 5 and rights[path][shift] & 4 != 0
-                     and all(rights[folder][shift] & 1 for folder in above))
+        for who in [GROUP, OTHERS]:
+            could = (rights["app"][who] & (READ | ENTER) == READ | ENTER
+                     and rights[path][who] & READ != 0
+                     and all(rights[folder][who] & ENTER for folder in above))
             copy = f"out/to_{os.path.basename(path)}"
-            assert (mode_at(copy) >> shift & 4 != 0) == could, (copy, oct(mode_at(copy)), rights)
+            can = rights_in(mode_at(copy), who) & READ != 0
+            assert can == could, (copy, oct(mode_at(copy)), rights)
             if path.startswith("app/"):
                 assert mode_at("out" + path[3:]) == mode_at(copy)
     for folder in FOLDERS[:3]:
-        assert rights[folder][3] & 1 or not mode_at("out" + folder[3:]) & 0o070, folder
+        assert rights[folder][GROUP] & ENTER or not rights_in(mode_at("out" + folder[3:]), GROUP), folder
     for tree in ["app", "art", "out"]:
         shutil.rmtree(tree)
 

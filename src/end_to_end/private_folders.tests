@@ -3,6 +3,7 @@ import file_details
 import io
 import random
 import server/scenarios { main_host, run_command, write_file }
+import ../access { Class }
 import ../aliases
 import ../fixtures {
   TreeOfLookalikes, can_read, file_modes, folder_modes, has_right, make_source_of,
@@ -32,13 +33,17 @@ fn check_readers(tree: Tree, originals: [Text], startup: [List<Text>]) {
     if tree.nodes[node] is :folder(_) { continue }
     path = names.join("/")
     real = if direct.has(path) { path } else { aliases.resolve(targets, names) else panic("lost") }
-    for shift in [3, 0] {
-      could_read = can_read("app", shift) and every depth in 1..=names.size {
+    for class in Class.all {
+      could_read = can_read("app", class) and every depth in 1..=names.size {
         original = originals[tree.follow(names[..depth]) else panic("it's in the tree")]
-        has_right(child_path("app", original), shift, if depth < names.size { 0o1 } else { 0o4 })
+        has_right(
+          child_path("app", original),
+          class,
+          if depth < names.size { :enter } else { :read },
+        )
       }
 
-      expect not could_read or can_read("out/{real}", shift)
+      expect not could_read or can_read("out/{real}", class)
     }
   }
 }
