@@ -10,16 +10,13 @@ import sys
 import tempfile
 import time
 
+sys.path.insert(0, os.path.join(os.path.dirname(os.path.abspath(__file__)), "../test"))
+from helpers import make_doubling_tree
+
 program = os.path.abspath(sys.argv[1])
 with tempfile.TemporaryDirectory() as scratch:
     os.chdir(scratch)
-    os.makedirs("levels/19")
-    with open("levels/19/logo", "w") as file:
-        file.write("x")
-    for level in range(19):
-        os.mkdir(f"levels/{level}")
-        for name in "ab":
-            os.symlink(f"../{level + 1}", f"levels/{level}/{name}")
+    make_doubling_tree(19, file_bytes=1)
 
     writer = subprocess.Popen([program, "write", "levels/0", "out", "--outside", "levels"])
     try:

@@ -1,10 +1,9 @@
 #!/usr/bin/env python3
-"""The ticket's shop: languages that link singly to the pictures in six folders, and replace 20."""
-import json
+"""A shop whose languages link singly to the pictures in six folders, and replace 20."""
 import os
 import random
-import resource
-import subprocess
+
+from helpers import look_up, read, read_table, timed_run
 
 PICTURES = int(os.environ.get("PICTURES", 3000))
 LANGUAGES = [f"language{number}" for number in range(int(os.environ.get("LANGUAGES", 8)))]
@@ -18,28 +17,8 @@ def make_picture(path):
         file.write(path.ljust(rng.randrange(6000, 11000)))
 
 
-def read(path):
-    with open(path) as file:
-        return file.read()
-
-
 def run(*arguments):
-    """Returns the report, and the processor's time, which other work hardly changes."""
-    before = resource.getrusage(resource.RUSAGE_CHILDREN)
-    command = [os.environ["PROGRAM"], *arguments, "--limit", str(LIMIT)]
-    report = subprocess.run(command, check=True, stdout=subprocess.PIPE, text=True).stdout
-    after = resource.getrusage(resource.RUSAGE_CHILDREN)
-    return report, after.ru_utime + after.ru_stime - before.ru_utime - before.ru_stime
-
-
-def look_up(table, path):
-    real = ""
-    for name in path.split("/"):
-        step = os.path.join(real, name)
-        if step not in table and real + "/" in table:
-            step = os.path.join(table[real + "/"], name)
-        real = table.get(step, step)
-    return f"out/{real}"
+    return timed_run(*arguments, "--limit", str(LIMIT))
 
 
 for folder in ["shared", *LANGUAGES]:
@@ -62,7 +41,7 @@ assert with_option <= 2 * plain
 
 # A line for each aisle and each replacement is enough. For eight languages, that's 208.
 report, _ = run("write", "app", "out", "--fallbacks")
-table = json.loads(read("out/aliases.json"))
+table = read_table()
 assert len(table) <= len(LANGUAGES) * (6 + 20)
 
 walk = list(os.walk("out"))

@@ -1,6 +1,5 @@
 #!/usr/bin/env python3
 """Copies random linked trees on the real disk, and has the kernel say what each path should give."""
-import json
 import os
 import random
 import re
@@ -8,17 +7,14 @@ import shutil
 import stat
 import subprocess
 
+from helpers import look_up, read, read_table
+
 NAMES = [b"a", b"b", b"c", b"hi", b"ta", "चित्र".encode(), b"two words", b"new\nline", b'q"\\',
          b"\xff\xfe", b".git", b"#x", b"-v", b"C:", b"end.", "\U0010feff".encode(), b"n" * 255]
 
 
 def run(*arguments):
     return subprocess.run([os.environ["PROGRAM"], *arguments], capture_output=True)
-
-
-def read(path):
-    with open(path, "rb") as file:
-        return file.read()
 
 
 def make_source(rng):
@@ -82,24 +78,6 @@ def source_paths():
     return paths
 
 
-def raw(text):
-    """The bytes of a path in the table."""
-    return b"".join(bytes([ord(c) - 0x10FE00]) if ord(c) >= 0x10FE80 and ord(c) <= 0x10FEFF else c.encode()
-                    for c in text)
-
-
-def look_up(table, path):
-    real = b""
-    for name in path.split(b"/"):
-        step = os.path.join(real, name)
-        if step not in table and real + b"/" in table:
-            step = os.path.join(table[real + b"/"], name)
-        real = table.get(step, step)
-        if real is None:
-            return None
-    return b"out/" + real
-
-
 def measure_output():
     files = folders = size = 0
     for _, folder_names, file_names, handle in os.fwalk(b"out"):
@@ -123,8 +101,7 @@ def write_and_check(paths, startup, flags, limit=None):
     assert (files, folders, size) == tuple(map(int, counts.groups()))
     assert limit is None or size <= limit
 
-    table = {raw(path): None if target is None else raw(target)
-             for path, target in json.loads(read("out/aliases.json")).items()}
+    table = read_table()
     assert "--fallbacks" in flags or all(
         target is not None and not path.endswith(b"/") for path, target in table.items())
     if "--release" in flags:

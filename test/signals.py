@@ -5,14 +5,10 @@ import signal
 import subprocess
 import time
 
+from helpers import make_doubling_tree
+
 # The copy has 2^17 files, so it's still being written when the signal comes.
-os.makedirs("levels/17")
-with open("levels/17/logo", "w") as file:
-    file.write("x" * 1000)
-for level in range(17):
-    os.mkdir(f"levels/{level}")
-    for name in "ab":
-        os.symlink(f"../{level + 1}", f"levels/{level}/{name}")
+make_doubling_tree(17, file_bytes=1000)
 
 for number in [signal.SIGINT, signal.SIGTERM, signal.SIGHUP]:
     print(number.name)

@@ -2,9 +2,9 @@
 """With --fallbacks, one startup path at most doubles the time that planning takes."""
 import itertools
 import os
-import resource
 import shutil
-import subprocess
+
+from helpers import timed_run
 
 PICTURES = int(os.environ.get("PICTURES", 20_000))
 
@@ -28,27 +28,18 @@ def add_languages(count):
             link(f"l{number}", f"shared/{name}")
 
 
-def plan(*options):
-    """Returns the processor's time, which other work hardly changes, and the report's last line."""
-    before = resource.getrusage(resource.RUSAGE_CHILDREN)
-    command = [os.environ["PROGRAM"], "plan", "app", "--fallbacks", *options]
-    report = subprocess.run(command, check=True, stdout=subprocess.PIPE, text=True).stdout
-    after = resource.getrusage(resource.RUSAGE_CHILDREN)
-    seconds = after.ru_utime + after.ru_stime - before.ru_utime - before.ru_stime
-    return seconds, report.splitlines()[-1]
-
-
 def check_speed(shape, startup, limit):
     """Returns the last line of the report with the startup paths."""
     with open("list", "w") as file:
         file.writelines(f"{path}\n" for path in startup)
+    plan = ["plan", "app", "--fallbacks", "--limit", str(limit)]
     for _ in range(3):
-        plain, _ = plan("--limit", str(limit))
-        with_path, output = plan("--limit", str(limit), "--startup", "list")
+        _, plain = timed_run(*plan)
+        report, with_path = timed_run(*plan, "--startup", "list")
         print(f"{shape}: {plain:.2f} s, and {with_path:.2f} s with the startup path")
         if with_path <= 2 * plain:
             shutil.rmtree("app")
-            return output
+            return report.splitlines()[-1]
     raise AssertionError(f"{shape}: too slow three times")
 
 
