@@ -7,7 +7,9 @@ from helpers import look_up, read, read_table, timed_run
 
 PICTURES = int(os.environ.get("PICTURES", 3000))
 LANGUAGES = [f"language{number}" for number in range(int(os.environ.get("LANGUAGES", 8)))]
-LIMIT = PICTURES * (9200 + 100 * len(LANGUAGES))  # 30MB for the shop, with room for its old table
+# The pictures once, at about 8,500 bytes each, and a line for every link, so that the limit is met
+# without --fallbacks too. For eight languages that's 30MB.
+LIMIT = PICTURES * (9200 + 100 * len(LANGUAGES))
 NAMES = [f"aisle{number % 6}/picture{number}.webp" for number in range(PICTURES)]
 rng = random.Random(1)
 
