@@ -52,8 +52,9 @@ These are the ones that neither SPEC.md nor README.md gives.
 - A folder that never ends matches only itself. Matching folders count as one folder, which the
   source stores where it stores the most of their files.
 - A folder may fall back only on the other folder that holds the most of its entries' targets under
-  the same names, the first in byte order on a tie. So a folder of links isn't fallen back on, unless
-  startup makes its files real. A folder that startup makes real in several places counts as one.
+  the same names, the first in byte order on a tie. So a folder of links isn't fallen back on,
+  unless startup makes its files real. A folder that startup makes real in several places counts as
+  one.
 - A folder that others fall back on has no fallback itself.
 - A name that falls back isn't written, unless startup or another line needs it there.
 - Nothing is aliased or falls back that the limit doesn't need. No folder keeps aliases that its

@@ -1,13 +1,24 @@
 # plaincopy
 
-Copies a tree that's full of links as plain files and folders, on Linux. It first works out how
-large a full expansion would be, and which loops would never end. To meet a size limit, it replaces
-the costliest repeats with lines in a small alias table, and keeps the startup paths real.
+plaincopy is a Linux command that copies a tree that's full of links as plain files and folders.
+It's for an app whose language folders share pictures through links, but whose packaging tool
+accepts no links.
 
-Build it with `stet release -o out/plaincopy`, and put out/ on your PATH.
+Following every link can make a copy huge, or endless if the links form a loop. So plaincopy first
+works out how large that *full expansion* would be. To meet a size limit, it then leaves out the
+costliest repeats, and lists each as an *alias* in a small table that the app reads. The paths that
+the app needs at startup are always real files.
 
 ## Try it
 
+Build the program in this folder, and put it on your PATH:
+
+    stet release -o out/plaincopy
+    export PATH="$PWD/out:$PATH"
+
+Then make a small app in an empty folder, with two languages that share their pictures, and copy it:
+
+    cd "$(mktemp -d)"
     mkdir -p app/pictures app/hi app/ta
     head -c 1000 /dev/zero > app/pictures/logo.png
     head -c 50000 /dev/zero > app/pictures/sale.png
@@ -19,7 +30,8 @@ Build it with `stet release -o out/plaincopy`, and put out/ on your PATH.
     plaincopy write app plain --limit 60KB --startup startup.txt
     plaincopy find plain ta/pictures/sale.png
 
-`plan` only predicts. `write` prints the same prediction, and then makes a new folder:
+`plan` only says what a copy would hold. `write` prints the same kind of prediction, and then makes
+the new folder plain:
 
     source: 2 files, 4 folders, 51000 bytes, 2 links
     full expansion: 6 files, 6 folders, 153000 bytes
@@ -29,28 +41,43 @@ Build it with `stet release -o out/plaincopy`, and put out/ on your PATH.
 
 `find` prints where a path ended up, which here is hi/pictures/sale.png.
 
+## Options
+
 | Option of `plan` and `write` | Meaning |
 |-|-|
-| `--limit SIZE` | The most bytes that the output's files may add up to, with the table. 1KB is 1,000 and 1KiB is 1,024. If it can't be met, the error gives the smallest limit that can, private folders aside. With no limit, only repeats that would never end are aliased. |
-| `--startup FILE` | The paths that have to be real, one on each line, from the top of the source. A folder stands for all that's in it. Empty lines and those that start with `#` are skipped. It can be repeated, and the lists then act as one, joined in order. |
-| `--fallbacks` | Meets a limit in two more ways, which are described below. The app has to know the whole lookup. With no limit, it changes nothing. |
-| `--release NAME` | Puts the release's name in the table, as described below. NAME has 1 to 64 ASCII letters, digits, dots and hyphens, and starts with a letter or a digit. |
-| `--outside FOLDER` | Lets links lead into this folder too. It can be repeated. |
+| `--limit SIZE` | This is the most bytes that the output's files may add up to, with the table. 1KB is 1,000 and 1KiB is 1,024. If it can't be met, the error gives the smallest limit that can, private folders aside. With no limit, only repeats that would never end are aliased. |
+| `--startup FILE` | The file lists the paths that have to be real, one on each line, from the top of the source. A folder stands for all that's in it. Empty lines and those that start with `#` are skipped. It can be repeated, and the lists then act as one, joined in order. |
+| `--fallbacks` | This meets a limit in two more ways, which are described below. The app has to know the whole lookup. With no limit, it changes nothing. |
+| `--release NAME` | This puts the release's name in the table, as described below. NAME has 1 to 64 ASCII letters, digits, dots and hyphens, and starts with a letter or a digit. |
+| `--outside FOLDER` | This lets links lead into that folder too, and can be repeated. A link that leads anywhere else outside the source is refused. |
 
 The exit code is 1 if the request can't be met or `find` finds nothing. It's 2 for a malformed
 argument or path, for a second `--limit` or `--release`, or if something can't be read or written.
+NOTES.md has the finer rules.
 
 ## Languages that link to each picture
 
 A folder of links to single files takes an alias for each. `--fallbacks` makes such tables short:
 
 - **Matching folders** have the same names, each leading to the same file or to matching folders.
-  One can be aliased to the other.
+  One then counts as a repeat of the other, and can be aliased to it.
 - **A fallback** sends every name in a folder to the folder that holds the most of its targets.
   Only the names that differ need lines: an alias, the name's own path, or `null` if it's absent.
 
-Say shared has the files a to h, of 1,000 bytes each. ta links to each. hi links to a to f, has its
-own g, and no h. Then `plaincopy plan app --limit 9100 --fallbacks` ends with:
+Here shared has the files a to h, and ta links to each. hi links to a to f, and has its own g and no
+h:
+
+    mkdir -p shop/shared shop/hi shop/ta
+    for name in a b c d e f g h; do
+      head -c 1000 /dev/zero > shop/shared/$name
+      ln -s ../shared/$name shop/ta/$name
+    done
+    for name in a b c d e f; do ln -s ../shared/$name shop/hi/$name; done
+    head -c 1000 /dev/zero > shop/hi/g
+
+    plaincopy write shop small --limit 9100 --fallbacks
+
+The report ends with:
 
     fallback: hi -> shared
     own: hi/g
@@ -87,7 +114,7 @@ limit, but it isn't counted as aliased.
 To the lookup below, that entry is an alias from the path `version` to the path `4.2.0`. So the
 request is refused if it would hide a `version` at the top of the source, or make `version` lead to
 a `4.2.0` there. Rename that file or folder, or in the second case the release. Those names are fine
-further down, and so is a `version` that links to a real `4.2.0`.
+further down, and so is a `version` that links to a `4.2.0` that's real in the copy.
 
 ## Private folders
 
@@ -103,8 +130,9 @@ Access lists aren't copied. Where there's one, the group keeps only rights that 
 
 ## Reading the table in the app
 
-aliases.json, at the top of the output, maps paths to real paths. The top folder is `""`. Open a
-startup path directly. For any other, go through its names once, and don't look a target up again:
+The table is aliases.json, at the top of the output. It's a JSON object that maps paths to real
+paths, and the top folder is `""`. Open a startup path directly. For any other, go through its names
+once, and don't look a target up again:
 
     real = ""
     for name in path.split("/"):
@@ -119,76 +147,44 @@ app that lacks the `if` can still read it.
 
 An aliased folder may also exist, with just the startup files in it, as ta/pictures does above.
 
-## What's proved
+## What's proved, checked and tested
 
-These are about the plan, for any graph of files and folders. They start once the source has been
-read into that graph, and stop before anything is printed or copied. They leave out the check for
-private folders, which can refuse a plan but never changes one. Without `--fallbacks` or
-`--release`:
+*Proved* means shown for every input. *Checked* means that each run tests its own result, and gives
+no output if that's wrong. *Tested* means that only the tests try it. Proofs about a plan start once
+the source has been read, stop before anything is printed or copied, and don't cover running out of
+memory.
 
-- Every path of the source leads to the same file or folder in the plan, by the lookup above. That
-  includes paths that go around loops. `find` does the same lookup, once it has read the table.
-- A path that leads to nothing in the source leads to nothing in the plan, apart from the table's
-  own file.
-- Each startup path, and everything in a startup folder, is planned under its own name, as the same
-  file or folder.
-- A full expansion "never ends" exactly when it leads to a loop. Otherwise its size is the exact sum
-  of its bytes, files and folders.
-- The predicted bytes, files and folders are exactly those of the planned copies and the table's
-  file. No path is planned twice, and nothing is planned that the source doesn't have at that path.
-- The predicted bytes are within the limit. If any choice of repeats to alias would meet the limit,
-  the plan meets it, and no such choice has fewer aliases. If none would, the refusal gives the
-  smallest size that any choice has.
-- The only paths that have to be real are one for each file and folder, the startup paths and the
-  folders above them. Any other is part of a repeat, which is copied or aliased as a whole. Choosing
-  the path that an alias points to is only tested, and another could give a smaller table.
-- A plan is refused for nothing else but a startup path that's missing or leads to a loop, or a
-  source that has its own aliases.json.
-- Working out the sizes and the plan always ends, and making the plan from the sizes never panics.
-  It can still run out of memory.
+These promises depend on the options. With both, read the column for `--fallbacks`.
 
-With `--fallbacks` or `--release`, it's still proved that the predicted counts are exactly those of
-the planned copies and the table's file. With `--release`, the table is proved to start with the
-release's entry. With either, it isn't proved that a request is met whenever it could be.
+| Promise | Neither | `--fallbacks` with a limit | `--release` |
+|-|-|-|-|
+| The app's lookup leads each file's path to the same file, even around loops. | Proved | Checked | Checked |
+| A path that led to nothing still does, apart from the table's own. | Proved | Checked | Checked |
+| Each startup path, with all that's in it, is planned under its own name. | Proved | Checked | Proved |
+| Only the source's paths are planned, and none twice. | Proved | Checked | Checked |
+| The predicted bytes are within the limit. | Proved | Checked | Checked |
+| A refusal for size gives the smallest limit that a plan meets. | Proved | Tested | Tested |
+| A plan is refused only for its size, a missing or endless startup path, a private folder, or a name that the table needs. | Proved | Tested | Tested |
+| Choosing the table's lines ends, and doesn't panic. | Proved | Tested | Tested |
 
-Whatever the other options and the modes, it's proved that a request that's met without
-`--fallbacks` is met with it, in no more lines, provided that the search ends and passes its check.
+| Other promises | How sure |
+|-|-|
+| A full expansion's size is exact, and it "never ends" just if it leads to a loop. | Proved |
+| The predicted counts are exactly those of the planned copies and the table. | Proved |
+| With neither option, the limit is met if aliasing whole repeats can meet it, by the fewest such aliases. | Proved |
+| Only these can't be aliased: one path for each file and folder, the startup paths and the folders above them. | Proved |
+| A request that's met without `--fallbacks` is met with it, in no more lines, if the search ends and passes its check. | Proved |
+| A release's entry is first in the table. | Proved |
+| `find` does the app's lookup, once it has read the table. | Proved |
+| `plan` and `find` change no file. `write` only has the library save a tree, and never lets that replace anything. | Proved |
+| The counts that are written equal the prediction. | Checked |
+| Each copied file still has the inode, size and time that were measured. New files and changed links aren't noticed. | Checked |
+| The table takes no file from someone who could read its copy. | Checked |
+| The right targets, matches and fallbacks are chosen, and the search keeps no needless line. | Tested |
+| The options, startup lists and links are read rightly, and what's printed and the table's JSON are right. | Tested |
+| A copy has its original's bytes, and is as private. | Tested |
+| The output is outside the source, and is whole or missing after a signal, a kill, a power cut or a failing disk. | Tested |
 
-**Checked on every plan with `--release`, or with `--fallbacks` and a limit,** by a check that's
-proved to cover paths of any length. If a plan fails, the run stops before it writes.
-
-- The predicted bytes are within the limit.
-- Each file's path leads to the same file, each folder's to a folder, and any other path to nothing
-  but the table's own file. That's with the release's entry in the table.
-- No path is planned twice, and nothing is planned that the source doesn't have at that path.
-- Startup paths are real. With `--release` alone, that's still proved.
-
-Of the whole program: `plan` and `find` change no file. `write` changes the disk only through the
-library's call that saves a tree of plain files and folders, and never lets it replace anything.
-
-**Checked on every write:** the bytes, files and folders that were written equal the prediction, and
-each copied file is still the one that was measured, by its inode, size and time. Otherwise there's
-no output. Once the source has been read, a new file or a changed link in it isn't noticed.
-
-**Only tested:** reading the options, the startup lists and the links on the disk, which links are
-named as loops, which path an alias points to, that the table's JSON reads back, the rest of `find`,
-what's printed, that the output isn't inside the source, and the copying itself, with its modes and
-its cleanup after a signal. The tests compare random trees with what the real kernel gives for their
-paths, and a shared folder's aliases with the fewest that any targets give. They also simulate a
-kill, a power cut and a failing disk during a write, after which the output has to be whole or
-missing. The test in slow/ is run by hand, as its first lines say.
-
-Every plan is checked for aliases into private folders, but that check is itself only tested: on
-random trees and modes, against the modes of the written copy, and against a plain model so that it
-refuses nothing else. That an access list opens no copy to the group is only tested too, on the real
-disk.
-
-All the choosing with `--fallbacks` is only tested, too: which folders match, where one falls back,
-that the search ends and passes its check, that no line is needless or could give way to a fallback,
-and the limit that a refusal gives. The tests try those on random trees, against a plain model that
-prices any table. test/languages.py times eight languages of 3,000 pictures, or as many as LANGUAGES
-and PICTURES say. test/startup_speed.py times nine shapes of tree with and without startup paths.
-
-With `--release`, these are only tested: which names are allowed, that the other lines are those for
-the rest of the limit, the limit that a refusal gives, and that a plan fails its check only if the
-entry would mislead a lookup, which takes a `version` or NAME at the top of the source.
+The check of paths is itself proved, for paths of any length. Those of private folders and of what's
+written are only tested. `stet prove --thorough` runs the proofs, and `stet test --thorough
+--scripts` the tests. The one in slow/ is run by hand, as its first lines say.
