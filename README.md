@@ -31,7 +31,7 @@ Then make a small app in an empty folder, with two languages that share their pi
     plaincopy find plain ta/pictures/sale.png
 
 `plan` only says what a copy would hold. `write` prints the same kind of prediction, and then makes
-the new folder plain:
+a new folder, named plain here:
 
     source: 2 files, 4 folders, 51000 bytes, 2 links
     full expansion: 6 files, 6 folders, 153000 bytes
@@ -172,7 +172,7 @@ These promises depend on the options. With both, read the column for `--fallback
 | A full expansion's size is exact, and it "never ends" just if it leads to a loop. | Proved |
 | The predicted counts are exactly those of the planned copies and the table. | Proved |
 | With neither option, the limit is met if aliasing whole repeats can meet it, by the fewest such aliases. | Proved |
-| Only these can't be aliased: one path for each file and folder, the startup paths and the folders above them. | Proved |
+| The only paths that have to be real are one for each file and folder, the startup paths and the folders above them. | Proved |
 | A request that's met without `--fallbacks` is met with it, in no more lines, if the search ends and passes its check. | Proved |
 | A release's entry is first in the table. | Proved |
 | `find` does the app's lookup, once it has read the table. | Proved |
